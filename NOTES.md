@@ -1,0 +1,24 @@
+# Notes
+
+## Open questions
+- **Which model is "chance"?** SPEC.md doesn't say. The package uses quasi-independence (Powers and
+  Easterling, 1982), whose expected counts have no diagonal and keep both the row totals and the
+  column totals. The older formula of Gingerich (1969) keeps only the row totals, so a study that
+  used it will get other numbers here.
+- **Is the difference from chance in counts or in probabilities?** The literature has both, so the
+  package returns both.
+- **How does a log show lost core?** The package takes both ways: depths that no bed covers, and a
+  bed whose code the lookup calls lost core. There's no tolerance, so the thinnest gap breaks the
+  chain.
+
+## Rules that must always hold
+1. No facies follows itself: the diagonal of the observed and of the expected counts is zero.
+2. Unless I ask for it, no transition is counted across missing core. None is ever counted from one
+   well to another.
+3. Every change of facies within a recovered stretch is counted once, upward, in its own cell, so
+   the total is the number of those changes.
+4. If I do count across gaps, I'm told exactly how many transitions that added, and a program that
+   bans the option can't be built with it.
+5. Each row of probabilities sums to one within rounding. A facies with no transitions out of it
+   gets a row of zeros, never a division by zero.
+6. A log that can't be read in just one way is refused. No bed is silently dropped or guessed at.

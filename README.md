@@ -1,0 +1,3 @@
+# facies
+
+A Stet package that builds embedded Markov transition matrices from logged facies successions.

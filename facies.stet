@@ -1,0 +1,3 @@
+// Builds embedded Markov transition matrices from logged facies successions.
+
+pub module

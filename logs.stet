@@ -1,0 +1,77 @@
+// Checks a well's log, and turns it into a column of the study's facies from base to top.
+
+// A depth below the well's datum, in any unit. It's exact because a float's rounding would open
+// gaps between beds that touch.
+pub type Depth = Decimal(6)
+
+// An interval as it was logged. Depth grows downward, so its top is less than its base.
+pub data Bed { top: Depth, base: Depth, code: Text }
+
+// The beds may be in any order. The name is only used to report a problem.
+pub data Well { name: Text, beds: List<Bed> }
+
+// What a logger's code stands for in the study.
+pub type Meaning = facies(Text) | lost_core | unknown
+
+// Why a well's log was refused.
+pub data BadLog { well: Text, bed: Bed, reason: Reason }
+
+pub type Reason = no_thickness | overlaps(Bed) | unknown_code | not_in_scheme(Text)
+
+BadLog is Shown {
+  fn text(self) -> Text {
+    problem = match @reason {
+      :no_thickness => "has a base that isn't deeper than its top"
+      :overlaps(other) => "overlaps {describe(other)}"
+      :unknown_code => "has a code that the lookup doesn't know"
+      :not_in_scheme(name) => "maps to \"{name}\", which isn't in the facies scheme"
+    }
+
+    "in well {@well}, {describe(@bed)} {problem}"
+  }
+}
+
+fn describe(bed: Bed) -> Text {
+  top = bed.top.text().without_trailing_zeros()
+  base = bed.base.text().without_trailing_zeros()
+  "bed \"{bed.code}\" from {top} to {base}"
+}
+
+// A bed of recovered core. Its facies is a position in the study's scheme.
+pub data Layer { top: Depth, base: Depth, facies: Size }
+
+// Returns a well's recovered beds from base to top. Lost core is left as a gap in their depths,
+// whether it was logged under a code or not logged at all.
+pub fn read_column(well: Well, scheme: [Text], lookup: readonly fn(Str) -> Meaning) -> List<Layer> {
+  var column = List<Layer>()
+  for bed in beds_from_base(well) {
+    match lookup(bed.code) {
+      :facies(name) => {
+        facies = scheme.find(name)
+          else fail BadLog { well: well.name, bed, reason: :not_in_scheme(name) }
+        column.push(Layer { top: bed.top, base: bed.base, facies })
+      }
+      :lost_core => {}
+      // Taking this for lost core would let a typing slip silently remove two transitions.
+      :unknown => fail BadLog { well: well.name, bed, reason: :unknown_code }
+    }
+  }
+
+  column
+}
+
+// Beds that overlap or have no thickness are refused, since they have no one order.
+fn beds_from_base(well: Well) -> List<Bed> {
+  if well.beds.first_where(bed => bed.base <= bed.top) is some(bed) {
+    fail BadLog { well: well.name, bed, reason: :no_thickness }
+  }
+
+  beds = well.beds.sorted_by(bed => bed.top).reversed()
+  for at in 1..beds.size {
+    if beds[at].base > beds[at - 1].top {
+      fail BadLog { well: well.name, bed: beds[at], reason: :overlaps(beds[at - 1]) }
+    }
+  }
+
+  beds
+}

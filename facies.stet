@@ -2,6 +2,7 @@
 
 pub module
 
+import ./chain
 import ./logs
 
 pub type Depth = logs.Depth
@@ -10,3 +11,39 @@ pub type Well = logs.Well
 pub type Meaning = logs.Meaning
 pub type BadLog = logs.BadLog
 pub type Reason = logs.Reason
+
+// The scheme lists this facies twice, so its transitions would have no one row.
+pub data RepeatedFacies { name: Text }
+
+RepeatedFacies is Shown {
+  fn text(self) -> Text { "the facies scheme lists \"{@name}\" twice" }
+}
+
+// Each matrix is indexed as [from][to], where from is the facies below and to is the one above.
+pub type Analysis {
+  // The scheme, which gives the order of the rows and of the columns.
+  pub readonly facies: List<Text>,
+  pub readonly observed: List<List<Int>>,
+  // The number of transitions in observed.
+  pub readonly total: Int,
+}
+
+// Counts the upward transitions in all of the wells together. Lost core breaks the chain.
+//
+// The scheme lists the study's facies, and the lookup says what each of the logger's codes means.
+pub fn analyze(wells: [Well], scheme: [Text], lookup: readonly fn(Str) -> Meaning) -> Analysis
+    fails RepeatedFacies | BadLog {
+  check_scheme(scheme)
+  var found = List<chain.Transition>()
+  for well in wells {
+    found.append(chain.transitions(logs.read_column(well, scheme, lookup)))
+  }
+
+  Analysis { facies: scheme, observed: chain.count_matrix(found, scheme.size), total: found.size }
+}
+
+fn check_scheme(scheme: [Text]) {
+  for at, name in scheme {
+    if scheme[..at].has(name) { fail RepeatedFacies { name } }
+  }
+}

@@ -19,3 +19,14 @@ pub fn lookup(code: Str) -> Meaning {
 pub fn bed(top: Depth, base: Depth, code: Str) -> Bed { Bed { top, base, code } }
 
 pub fn well(beds: [Bed]) -> Well { Well { name: "A-1", beds } }
+
+// Makes a well with a bed for each letter, from base to top. A space is a depth that wasn't logged.
+pub fn stacked(codes: Str) -> Well {
+  var beds = List<Bed>()
+  for at, code in codes.char_list() {
+    base = Depth(1000 - at)
+    if code != ' ' { beds.push(bed(base - 1, base, "{code}")) }
+  }
+
+  well(beds)
+}

@@ -1,0 +1,45 @@
+import ./fixtures { bed, lookup, scheme, stacked, well }
+
+fn analysis_of(columns: [Str]) -> Analysis { analyze(columns.map(stacked), scheme, lookup) }
+
+test "transitions are counted upward" {
+  analysis = analysis_of(["SZMCSZS"])
+  expect analysis.facies == scheme
+  expect analysis.observed == [[0, 2, 0, 0], [1, 0, 1, 0], [0, 0, 0, 1], [1, 0, 0, 0]]
+  expect analysis.total == 6
+}
+
+test "successive beds of one facies are merged, even under different codes" {
+  expect analysis_of(["SSXSMMMXS"]).observed == analysis_of(["SMS"]).observed
+  expect analysis_of(["SSXSMMMXS"]).total == 2
+}
+
+test "lost core breaks the chain, whether or not it was logged" {
+  analysis = analysis_of([each("SZ MC", "SZ-MC", "-SZ- -MC-")])
+  expect analysis.observed == [[0, 1, 0, 0], [0, 0, 0, 0], [0, 0, 0, 1], [0, 0, 0, 0]]
+}
+
+test "the thinnest gap breaks the chain" {
+  expect analyze([well([bed(1, 2, "M"), bed(2.000001, 3, "S")])], scheme, lookup).total == 0
+}
+
+test "wells are pooled, but never joined, even where their depths meet" {
+  expect analysis_of(["SM", "SM"]).observed[0][2] == 2
+  expect analyze([well([bed(2, 3, "S")]), well([bed(1, 2, "M")])], scheme, lookup).total == 0
+}
+
+test "a study may have no wells, no beds or no facies" {
+  expect analysis_of([]).observed == List.filled(4, List.filled(4, 0))
+  expect analysis_of(["", "S", "--"]).total == 0
+  expect analyze([stacked("-")], [], lookup).observed == []
+}
+
+test "one bad log refuses the whole study" {
+  wells = [stacked("SM"), Well { ..stacked("S?"), name: "B-2" }]
+  expect analyze(wells, scheme, lookup) fails BadLog { well: "B-2", reason: :unknown_code, .. }
+}
+
+test "a scheme that lists a facies twice is refused" {
+  expect analyze([], ["sand", "mud", "sand"], lookup) fails RepeatedFacies { name: "sand" }
+  expect "{RepeatedFacies { name: "sand" }}" == `the facies scheme lists "sand" twice`
+}

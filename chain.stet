@@ -2,17 +2,21 @@
 
 import ./logs { Layer }
 
-pub data Transition { from: Size, to: Size }
+pub data Transition { from: Size, to: Size, spans_gap: Bool }
+
+// What lost core does to the chain.
+pub type Gaps = broken | bridged
 
 // Returns the changes of facies from base to top. Successive layers of one facies give none, which
 // is what merges them.
-pub fn transitions(column: [Layer]) -> List<Transition> {
+pub fn transitions(column: [Layer], gaps: Gaps) -> List<Transition> {
   var found = List<Transition>()
   for at in 1..column.size {
     below = column[at - 1]
     above = column[at]
-    if below.facies != above.facies and below.top == above.base {
-      found.push(Transition { from: below.facies, to: above.facies })
+    spans_gap = below.top != above.base
+    if below.facies != above.facies and (gaps is :bridged or not spans_gap) {
+      found.push(Transition { from: below.facies, to: above.facies, spans_gap })
     }
   }
 

@@ -26,6 +26,8 @@ pub type Analysis {
   pub readonly observed: List<List<Int>>,
   // The number of transitions in observed.
   pub readonly total: Int,
+  // How many of those span lost core. It's zero unless analyze_across_gaps was used.
+  pub readonly across_gaps: Int,
 }
 
 // Counts the upward transitions in all of the wells together. Lost core breaks the chain.
@@ -33,13 +35,40 @@ pub type Analysis {
 // The scheme lists the study's facies, and the lookup says what each of the logger's codes means.
 pub fn analyze(wells: [Well], scheme: [Text], lookup: readonly fn(Str) -> Meaning) -> Analysis
     fails RepeatedFacies | BadLog {
+  analyze_with(:broken, wells, scheme, lookup)
+}
+
+// Like analyze, but takes the beds on either side of lost core to be in contact. If they have the
+// same facies they're merged, and otherwise that's a transition, which across_gaps counts too.
+pub restricted fn analyze_across_gaps(
+  wells: [Well],
+  scheme: [Text],
+  lookup: readonly fn(Str) -> Meaning,
+) -> Analysis fails RepeatedFacies | BadLog {
+  weakens "A transition across lost core was never seen, and the missing beds may be of any facies."
+
+  analyze_with(:bridged, wells, scheme, lookup)
+}
+
+// This has to stay private, or an importer could bridge gaps in spite of a ban.
+fn analyze_with(
+  gaps: chain.Gaps,
+  wells: [Well],
+  scheme: [Text],
+  lookup: readonly fn(Str) -> Meaning,
+) -> Analysis {
   check_scheme(scheme)
   var found = List<chain.Transition>()
   for well in wells {
-    found.append(chain.transitions(logs.read_column(well, scheme, lookup)))
+    found.append(chain.transitions(logs.read_column(well, scheme, lookup), gaps))
   }
 
-  Analysis { facies: scheme, observed: chain.count_matrix(found, scheme.size), total: found.size }
+  Analysis {
+    facies: scheme,
+    observed: chain.count_matrix(found, scheme.size),
+    total: found.size,
+    across_gaps: found.count(step => step.spans_gap),
+  }
 }
 
 fn check_scheme(scheme: [Text]) {

@@ -43,3 +43,17 @@ test "a scheme that lists a facies twice is refused" {
   expect analyze([], ["sand", "mud", "sand"], lookup) fails RepeatedFacies { name: "sand" }
   expect "{RepeatedFacies { name: "sand" }}" == `the facies scheme lists "sand" twice`
 }
+
+test "the option counts one transition across each gap, and says how many" {
+  wells = [stacked("SZ M- -CS"), stacked("-S M-")]
+  analysis = analyze_across_gaps(wells, scheme, lookup)
+  expect analysis.observed == [[0, 1, 1, 0], [0, 0, 1, 0], [0, 0, 0, 1], [1, 0, 0, 0]]
+  expect analysis.total == 5 and analysis.across_gaps == 3
+  expect analyze(wells, scheme, lookup).across_gaps == 0
+}
+
+test "the option merges one facies across a gap, and doesn't join wells" {
+  wells = [stacked("S-X S"), well([bed(1, 2, "M")])]
+  analysis = analyze_across_gaps(wells, scheme, lookup)
+  expect analysis.total == 0 and analysis.across_gaps == 0
+}

@@ -1,0 +1,55 @@
+#!/bin/sh
+# An importer that bans the option can use the rest of the package, but can't count across gaps.
+set -e
+
+package=$PWD
+importer=$(mktemp -d)
+trap 'rm -r "$importer"' EXIT
+cd "$importer"
+mkdir src
+cp "$package/package.stet" .
+stet add "$package" lab/facies
+
+# Writes a program that prints how many transitions the function $1 finds in a core with one gap.
+write_program() {
+  cat > src/main.stet <<END
+import lab/facies { Bed, Well }
+
+fn main() {
+  beds = [Bed { top: 1, base: 2, code: "mud" }, Bed { top: 3, base: 4, code: "sand" }]
+  analysis = facies.$1([Well { name: "A-1", beds }], ["sand", "mud"], code => :facies(code))
+  Console.print("{analysis.total}")
+}
+END
+}
+
+expect_total() {
+  stet build --dev -o program
+  test "$(./program)" = "$1"
+}
+
+expect_refusal() {
+  if stet build --dev -o program > report 2>&1; then
+    echo "built a program that should have been refused for $1"
+    exit 1
+  fi
+  grep "$1" report || { cat report; exit 1; }
+}
+
+write_program analyze_across_gaps
+expect_total 1
+
+cp package.stet unlimited
+for banned in 'lab/facies.analyze_across_gaps' 'other opt-outs'; do
+  { cat unlimited; printf 'limits src/main.stet\n  nobody may use %s\n' "$banned"; } > package.stet
+  expect_refusal 'over-limits.*analyze_across_gaps'
+done
+
+write_program analyze
+expect_total 0
+
+# Nor can it go round the ban, by the code that the two functions share.
+write_program analyze_with
+expect_refusal 'not-public.*analyze_with'
+printf 'import lab/facies/chain\n\nfn main() { _ = chain.transitions([], :bridged) }\n' > src/main.stet
+expect_refusal 'not-listed.*chain'

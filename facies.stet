@@ -4,6 +4,7 @@ pub module
 
 import ./chain
 import ./logs
+import ./probability
 
 pub type Depth = logs.Depth
 pub type Bed = logs.Bed
@@ -24,6 +25,8 @@ pub type Analysis {
   // The scheme, which gives the order of the rows and of the columns.
   pub readonly facies: List<Text>,
   pub readonly observed: List<List<Int>>,
+  // How likely each facies is to come next. A facies that nothing follows has a row of zeros.
+  pub readonly probabilities: List<List<F64>>,
   // The number of transitions in observed.
   pub readonly total: Int,
   // How many of those span lost core. It's zero unless analyze_across_gaps was used.
@@ -63,9 +66,11 @@ fn analyze_with(
     found.append(chain.transitions(logs.read_column(well, scheme, lookup), gaps))
   }
 
+  observed = chain.count_matrix(found, scheme.size)
   Analysis {
     facies: scheme,
-    observed: chain.count_matrix(found, scheme.size),
+    observed,
+    probabilities: observed.map(probability.row_probabilities),
     total: found.size,
     across_gaps: found.count(step => step.spans_gap),
   }

@@ -57,3 +57,9 @@ test "the option merges one facies across a gap, and doesn't join wells" {
   analysis = analyze_across_gaps(wells, scheme, lookup)
   expect analysis.total == 0 and analysis.across_gaps == 0
 }
+
+test "probabilities are shares of a row, and zeros for a facies that nothing follows" {
+  // Mud only ends a stretch, and there's no coal at all.
+  expect analysis_of(["SZSZSZSM"]).probabilities
+    == [[0.0, 0.75, 0.25, 0.0], [1.0, 0.0, 0.0, 0.0], [0.0, 0.0, 0.0, 0.0], [0.0, 0.0, 0.0, 0.0]]
+}

@@ -3,6 +3,7 @@
 pub module
 
 import ./chain
+import ./chance
 import ./logs
 import ./probability
 
@@ -25,6 +26,8 @@ pub type Analysis {
   // The scheme, which gives the order of the rows and of the columns.
   pub readonly facies: List<Text>,
   pub readonly observed: List<List<Int>>,
+  // The counts to expect by chance, given how often each facies was left and entered.
+  pub readonly expected: List<List<F64>>,
   // How likely each facies is to come next. A facies that nothing follows has a row of zeros.
   pub readonly probabilities: List<List<F64>>,
   // The number of transitions in observed.
@@ -70,6 +73,7 @@ fn analyze_with(
   Analysis {
     facies: scheme,
     observed,
+    expected: chance.expected_counts(observed),
     probabilities: observed.map(probability.row_probabilities),
     total: found.size,
     across_gaps: found.count(step => step.spans_gap),

@@ -84,3 +84,10 @@ fn smaller_root(totals: Totals, grand_total: F64) -> F64 {
   discriminant = max(rest * rest - 4.0 * product, 0.0)
   2.0 * product / (rest + discriminant.sqrt())
 }
+
+// Returns how many more times each of a row's transitions was seen than chance expects.
+pub fn row_differences(observed: [Int], expected: [F64]) -> List<F64> {
+  require observed.size == expected.size
+
+  List.filled_by(observed.size, to => F64(observed[to]) - expected[to])
+}

@@ -30,6 +30,10 @@ pub type Analysis {
   pub readonly expected: List<List<F64>>,
   // How likely each facies is to come next. A facies that nothing follows has a row of zeros.
   pub readonly probabilities: List<List<F64>>,
+  // Observed less expected, so it's positive where a transition is more common than chance.
+  pub readonly differences: List<List<F64>>,
+  // The same in probabilities, from -1 to 1, which some authors call the difference matrix.
+  pub readonly probability_differences: List<List<F64>>,
   // The number of transitions in observed.
   pub readonly total: Int,
   // How many of those span lost core. It's zero unless analyze_across_gaps was used.
@@ -70,11 +74,19 @@ fn analyze_with(
   }
 
   observed = chain.count_matrix(found, scheme.size)
+  expected = chance.expected_counts(observed)
+  differences =
+    List.filled_by(scheme.size, from => { chance.row_differences(observed[from], expected[from]) })
+
   Analysis {
     facies: scheme,
     observed,
-    expected: chance.expected_counts(observed),
+    expected,
     probabilities: observed.map(probability.row_probabilities),
+    differences,
+    probability_differences: List.filled_by(scheme.size, from => {
+      probability.row_differences(observed[from], differences[from])
+    }),
     total: found.size,
     across_gaps: found.count(step => step.spans_gap),
   }

@@ -63,3 +63,15 @@ test "probabilities are shares of a row, and zeros for a facies that nothing fol
   expect analysis_of(["SZSZSZSM"]).probabilities
     == [[0.0, 0.75, 0.25, 0.0], [1.0, 0.0, 0.0, 0.0], [0.0, 0.0, 0.0, 0.0], [0.0, 0.0, 0.0, 0.0]]
 }
+
+fn rounded(row: [F64]) -> Text { row.map(cell => cell.to_fixed(6)).join(" ") }
+
+test "a cycle stands out from chance, in counts and in probabilities" {
+  analysis = analysis_of(["SZMSZMSZMSZMS"])
+  expect rounded(analysis.expected[0]) == "0.000000 2.000000 2.000000 0.000000"
+  expect rounded(analysis.differences[0]) == "0.000000 2.000000 -2.000000 0.000000"
+  expect rounded(analysis.probability_differences[0]) == "0.000000 0.500000 -0.500000 0.000000"
+  expect rounded(analysis.probability_differences[1]) == "-0.500000 0.000000 0.500000 0.000000"
+  expect analysis.differences[3] == [0.0, 0.0, 0.0, 0.0]
+  expect analysis.probability_differences[3] == [0.0, 0.0, 0.0, 0.0]
+}

@@ -10,6 +10,8 @@ pub type Gaps = broken | bridged
 // Returns the changes of facies from base to top. Successive layers of one facies give none, which
 // is what merges them.
 pub fn transitions(column: [Layer], gaps: Gaps) -> List<Transition> {
+  claim every step in result { step.from != step.to }
+
   var found = List<Transition>()
   for at in 1..column.size {
     below = column[at - 1]
@@ -26,6 +28,15 @@ pub fn transitions(column: [Layer], gaps: Gaps) -> List<Transition> {
 // Returns a square matrix, with a row for the facies below and a column for the one above.
 pub fn count_matrix(found: [Transition], size: Size) -> List<List<Int>> {
   require every step in found { step.from < size and step.to < size }
+
+  claim result.size == size and every row in result { row.size == size }
+  claim every from in 0..size {
+    every to in 0..size {
+      result[from][to] == found.count(step => step.from == from and step.to == to)
+    }
+  }
+
+  claim result.sum(row => row.sum()) == found.size
 
   var counts = List.filled(size, List.filled(size, 0))
   for step in found { counts[step.from][step.to] += 1 }

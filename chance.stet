@@ -19,6 +19,11 @@ data Totals { outgoing: F64, incoming: F64 }
 
 // Takes a square matrix of counts whose diagonal is zero.
 pub fn expected_counts(observed: [List<Int>]) -> List<List<F64>> {
+  proved require every at, row in observed { row.size == observed.size and row[at] == 0 }
+
+  claim result.size == observed.size
+  claim every at, row in result { row.size == observed.size and identical(row[at], 0.0) }
+
   outgoing = observed.map(row => row.sum())
   incoming = List.filled_by(observed.size, to => observed.sum(row => row[to]))
   total = outgoing.sum()

@@ -39,6 +39,16 @@ pub type Analysis {
   // How many of those span lost core. It's zero unless analyze_across_gaps was used.
   pub readonly across_gaps: Int,
 }
+  claim is_hollow(@observed, @facies.size, 0) and is_hollow(@expected, @facies.size, 0.0)
+  claim @total == @observed.sum(row => row.sum())
+  claim @probabilities.size == @observed.size and every from, counts in @observed {
+    probability.are_probabilities(@probabilities[from], counts)
+  }
+
+// Whether a matrix is square, and has zero all along its diagonal.
+spec fn is_hollow<T: Exact>(matrix: [List<T>], size: Int, zero: T) -> Bool {
+  matrix.size == size and every at, row in matrix { row.size == size and identical(row[at], zero) }
+}
 
 // Counts the upward transitions in all of the wells together. Lost core breaks the chain.
 //

@@ -1,9 +1,30 @@
 // Turns counts of transitions into probabilities.
 
+part proofs/probability
+
 // Returns each count's share of its row's total, or zeros for a row that has no transitions.
 pub fn row_probabilities(counts: [Int]) -> List<F64> {
+  proved require every count in counts { count >= 0 }
+
+  claim are_probabilities(result, counts)
+
   total = counts.sum()
-  counts.map(count => share(F64(count), total))
+  row = counts.map(count => share(F64(count), total))
+  proof if total > 0 { shares_sum_to_one(row, counts, total) }
+  row
+}
+
+// Whether a row is all zeros if nothing was counted, and otherwise has each count's share, and sums
+// to one within rounding.
+pub spec fn are_probabilities(row: [F64], counts: [Int]) -> Bool {
+  total = counts.sum()
+  if row.size != counts.size or not (0 <= total <= Int.max_value()) { return false }
+  if total == 0 {
+    return every probability in row { probability == 0.0 }
+  }
+
+  (every to, count in counts { row[to] == F64(count) / F64(total) })
+    and (row.sum() - 1.0).abs() <= F64(row.size) * 1e-13
 }
 
 // Returns each probability less the one that chance gives. A row's expected counts have the same

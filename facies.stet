@@ -55,6 +55,8 @@ spec fn is_hollow<T: Exact>(matrix: [List<T>], size: Int, zero: T) -> Bool {
 // The scheme lists the study's facies, and the lookup says what each of the logger's codes means.
 pub fn analyze(wells: [Well], scheme: [Text], lookup: readonly fn(Str) -> Meaning) -> Analysis
     fails RepeatedFacies | BadLog {
+  claim succeeds == is_sound_study(wells, scheme, lookup)
+
   analyze_with(:broken, wells, scheme, lookup)
 }
 
@@ -67,6 +69,8 @@ pub restricted fn analyze_across_gaps(
 ) -> Analysis fails RepeatedFacies | BadLog {
   weakens "A transition across lost core was never seen, and the missing beds may be of any facies."
 
+  claim succeeds == is_sound_study(wells, scheme, lookup)
+
   analyze_with(:bridged, wells, scheme, lookup)
 }
 
@@ -77,6 +81,8 @@ fn analyze_with(
   scheme: [Text],
   lookup: readonly fn(Str) -> Meaning,
 ) -> Analysis {
+  claim succeeds == is_sound_study(wells, scheme, lookup)
+
   check_scheme(scheme)
   var found = List<chain.Transition>()
   for well in wells {
@@ -103,7 +109,19 @@ fn analyze_with(
 }
 
 fn check_scheme(scheme: [Text]) {
+  claim succeeds == has_no_repeats(scheme)
+
   for at, name in scheme {
     if scheme[..at].has(name) { fail RepeatedFacies { name } }
+  }
+}
+
+spec fn is_sound_study(wells: [Well], scheme: [Text], lookup: readonly fn(Str) -> Meaning) -> Bool {
+  has_no_repeats(scheme) and every well in wells { logs.is_sound(well, scheme, lookup) }
+}
+
+spec fn has_no_repeats(scheme: [Text]) -> Bool {
+  every at, name in scheme {
+    every earlier in 0..at { scheme[earlier] != name }
   }
 }

@@ -1,5 +1,7 @@
 // Checks a well's log, and turns it into a column of the study's facies from base to top.
 
+part proofs/logs
+
 // A depth below the well's datum, in any unit. It's exact because a float's rounding would open
 // gaps between beds that touch.
 pub type Depth = Decimal(6)
@@ -43,6 +45,11 @@ pub data Layer { top: Depth, base: Depth, facies: Size }
 // Returns a well's recovered beds from base to top. Lost core is left as a gap in their depths,
 // whether it was logged under a code or not logged at all.
 pub fn read_column(well: Well, scheme: [Text], lookup: readonly fn(Str) -> Meaning) -> List<Layer> {
+  claim succeeds == is_sound(well, scheme, lookup)
+  claim if succeeds {
+    every layer in result { layer.facies < scheme.size }
+  }
+
   var column = List<Layer>()
   for bed in beds_from_base(well) {
     match lookup(bed.code) {
@@ -62,6 +69,9 @@ pub fn read_column(well: Well, scheme: [Text], lookup: readonly fn(Str) -> Meani
 
 // Beds that overlap or have no thickness are refused, since they have no one order.
 fn beds_from_base(well: Well) -> List<Bed> {
+  claim succeeds == are_apart(well.beds)
+  claim if succeeds { is_permutation(result, well.beds) and is_stacked(result) }
+
   if well.beds.first_where(bed => bed.base <= bed.top) is some(bed) {
     fail BadLog { well: well.name, bed, reason: :no_thickness }
   }
@@ -73,5 +83,33 @@ fn beds_from_base(well: Well) -> List<Bed> {
     }
   }
 
+  proof stacked_beds_are_apart(beds, well.beds)
   beds
+}
+
+// Whether a log can be read in just one way.
+pub spec fn is_sound(well: Well, scheme: [Text], lookup: readonly fn(Str) -> Meaning) -> Bool {
+  are_apart(well.beds) and every bed in well.beds {
+    match lookup(bed.code) {
+      :facies(name) => scheme.has(name)
+      :lost_core => true
+      :unknown => false
+    }
+  }
+}
+
+// Whether each bed has some thickness, and shares none of it with any bed but itself.
+spec fn are_apart(beds: [Bed]) -> Bool {
+  every bed in beds {
+    bed.top < bed.base and beds.count(other => share_depths(bed, other)) == 1
+  }
+}
+
+spec fn share_depths(a: Bed, b: Bed) -> Bool { a.top < b.base and b.top < a.base }
+
+// Whether the beds run from base to top.
+spec fn is_stacked(beds: [Bed]) -> Bool {
+  every at, bed in beds {
+    bed.top < bed.base and every lower in 0..at { bed.base <= beds[lower].top }
+  }
 }

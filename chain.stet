@@ -1,6 +1,6 @@
 // Finds the upward transitions in a column, and counts them in a matrix.
 
-import ./logs { Layer }
+import ./logs { Layer, Region }
 
 pub data Transition { from: Size, to: Size, spans_gap: Bool }
 
@@ -10,12 +10,21 @@ pub type Gaps = broken | bridged
 // Returns the changes of facies from base to top. Successive layers of one facies give none, which
 // is what merges them.
 pub fn transitions(column: [Layer], gaps: Gaps) -> List<Transition> {
-  claim every step in result { step.from != step.to }
+  claim every step in result {
+    step.from != step.to and (gaps is :bridged or not step.spans_gap)
+  }
+
+  claim every region: Region {
+    unbroken(result, region) == logs.column_changes(column, region)
+  }
 
   var found = List<Transition>()
-  for at in 1..column.size {
-    below = column[at - 1]
-    above = column[at]
+  for at, above in column {
+    invariant every region: Region {
+      unbroken(found, region) == logs.column_changes(column[..at], region)
+    }
+
+    below = column.get(at - 1) else continue
     spans_gap = below.top != above.base
     if below.facies != above.facies and (gaps is :bridged or not spans_gap) {
       found.push(Transition { from: below.facies, to: above.facies, spans_gap })
@@ -27,7 +36,7 @@ pub fn transitions(column: [Layer], gaps: Gaps) -> List<Transition> {
 
 // Returns a square matrix, with a row for the facies below and a column for the one above.
 pub fn count_matrix(found: [Transition], size: Size) -> List<List<Int>> {
-  require every step in found { step.from < size and step.to < size }
+  proved require every step in found { step.from < size and step.to < size }
 
   claim result.size == size and every row in result { row.size == size }
   claim every from in 0..size {
@@ -41,4 +50,9 @@ pub fn count_matrix(found: [Transition], size: Size) -> List<List<Int>> {
   var counts = List.filled(size, List.filled(size, 0))
   for step in found { counts[step.from][step.to] += 1 }
   counts
+}
+
+// The number of transitions in a region that span no gap.
+pub spec fn unbroken(found: [Transition], region: Region) -> Int {
+  found.count(step => not step.spans_gap and region.has_change(step.from, step.to))
 }

@@ -4,7 +4,7 @@ pub module
 
 import ./chain
 import ./chance
-import ./logs
+import ./logs { Region }
 import ./probability
 
 pub type Depth = logs.Depth
@@ -56,6 +56,9 @@ spec fn is_hollow<T: Exact>(matrix: [List<T>], size: Int, zero: T) -> Bool {
 pub fn analyze(wells: [Well], scheme: [Text], lookup: readonly fn(Str) -> Meaning) -> Analysis
     fails RepeatedFacies | BadLog {
   claim succeeds == is_sound_study(wells, scheme, lookup)
+  claim if succeeds { result.facies == scheme and result.across_gaps == 0 }
+  claim if succeeds { result.total == changes(wells, :whole, scheme, lookup) }
+  claim if succeeds { has_only_changes(result.observed, wells, scheme, lookup) }
 
   analyze_with(:broken, wells, scheme, lookup)
 }
@@ -70,6 +73,10 @@ pub restricted fn analyze_across_gaps(
   weakens "A transition across lost core was never seen, and the missing beds may be of any facies."
 
   claim succeeds == is_sound_study(wells, scheme, lookup)
+  claim if succeeds { result.facies == scheme }
+  claim if succeeds {
+    result.total == changes(wells, :whole, scheme, lookup) + result.across_gaps
+  }
 
   analyze_with(:bridged, wells, scheme, lookup)
 }
@@ -82,11 +89,45 @@ fn analyze_with(
   lookup: readonly fn(Str) -> Meaning,
 ) -> Analysis {
   claim succeeds == is_sound_study(wells, scheme, lookup)
+  claim if succeeds { result.facies == scheme }
+  claim if succeeds {
+    result.total == changes(wells, :whole, scheme, lookup) + result.across_gaps
+  }
+
+  claim if succeeds and gaps is :broken {
+    result.across_gaps == 0 and has_only_changes(result.observed, wells, scheme, lookup)
+  }
 
   check_scheme(scheme)
   var found = List<chain.Transition>()
-  for well in wells {
+  for at, well in wells {
+    invariant every step in found {
+      step.from != step.to and step.from < scheme.size and step.to < scheme.size
+    }
+
+    invariant gaps is :bridged or every step in found { not step.spans_gap }
+    invariant every region: Region {
+      chain.unbroken(found, region) == changes(wells[..at], region, scheme, lookup)
+    }
+
     found.append(chain.transitions(logs.read_column(well, scheme, lookup), gaps))
+  }
+
+  prove chain.unbroken(found, :whole) == changes(wells, :whole, scheme, lookup)
+  summarize(found, scheme)
+}
+
+fn summarize(found: [chain.Transition], scheme: [Text]) -> Analysis {
+  proved require every step in found {
+    step.from != step.to and step.from < scheme.size and step.to < scheme.size
+  }
+
+  claim result.facies == scheme
+  claim result.total == chain.unbroken(found, :whole) + result.across_gaps
+  claim if every step in found { not step.spans_gap } {
+    result.across_gaps == 0 and every from, row in result.observed {
+      every to, count in row { count == chain.unbroken(found, :cell(from, to)) }
+    }
   }
 
   observed = chain.count_matrix(found, scheme.size)
@@ -123,5 +164,27 @@ spec fn is_sound_study(wells: [Well], scheme: [Text], lookup: readonly fn(Str) -
 spec fn has_no_repeats(scheme: [Text]) -> Bool {
   every at, name in scheme {
     every earlier in 0..at { scheme[earlier] != name }
+  }
+}
+
+// The number of changes of facies within the wells' recovered stretches.
+spec fn changes(
+  wells: [Well],
+  region: Region,
+  scheme: [Text],
+  lookup: readonly fn(Str) -> Meaning,
+) -> Int {
+  wells.sum(well => logs.logged_changes(well.beds, region, scheme, lookup))
+}
+
+// Whether each cell counts its own changes within recovered stretches, and nothing else.
+spec fn has_only_changes(
+  observed: [List<Int>],
+  wells: [Well],
+  scheme: [Text],
+  lookup: readonly fn(Str) -> Meaning,
+) -> Bool {
+  every from, row in observed {
+    every to, count in row { count == changes(wells, :cell(from, to), scheme, lookup) }
   }
 }

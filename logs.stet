@@ -50,8 +50,17 @@ pub fn read_column(well: Well, scheme: [Text], lookup: readonly fn(Str) -> Meani
     every layer in result { layer.facies < scheme.size }
   }
 
+  claim if succeeds {
+    every region: Region {
+      column_changes(result, region) == logged_changes(well.beds, region, scheme, lookup)
+    }
+  }
+
+  beds = beds_from_base(well)
   var column = List<Layer>()
-  for bed in beds_from_base(well) {
+  for at, bed in beds {
+    invariant column == layers_of(beds[..at], scheme, lookup)
+
     match lookup(bed.code) {
       :facies(name) => {
         facies = scheme.find(name)
@@ -62,6 +71,13 @@ pub fn read_column(well: Well, scheme: [Text], lookup: readonly fn(Str) -> Meani
       // Taking this for lost core would let a typing slip silently remove two transitions.
       :unknown => fail BadLog { well: well.name, bed, reason: :unknown_code }
     }
+  }
+
+  prove every region: Region {
+    column_changes(column, region) == logged_changes(well.beds, region, scheme, lookup)
+  } by {
+    stacked_changes(beds, region, scheme, lookup)
+    order_is_ignored(beds, well.beds, region, scheme, lookup)
   }
 
   column
@@ -112,4 +128,52 @@ spec fn is_stacked(beds: [Bed]) -> Bool {
   every at, bed in beds {
     bed.top < bed.base and every lower in 0..at { bed.base <= beds[lower].top }
   }
+}
+
+// The part of a matrix that a claim is about.
+pub type Region = cell(Int, Int) | whole
+
+// Whether going up from one facies to another is a change that belongs in this region.
+pub spec fn Region.has_change(self, from: Int, to: Int) -> Bool {
+  from != to and match self {
+    :cell(row, column) => row == from and column == to
+    :whole => true
+  }
+}
+
+// The number of changes of facies where one recovered bed lies directly on another. It tries every
+// pair of beds, so it owes nothing to how the code sorts them or finds gaps.
+pub spec fn logged_changes(
+  beds: [Bed],
+  region: Region,
+  scheme: [Text],
+  lookup: readonly fn(Str) -> Meaning,
+) -> Int {
+  beds.sum(below => beds.count(above => is_change(below, above, region, scheme, lookup)))
+}
+
+spec fn is_change(
+  below: Bed,
+  above: Bed,
+  region: Region,
+  scheme: [Text],
+  lookup: readonly fn(Str) -> Meaning,
+) -> Bool {
+  below.top == above.base
+    and facies_of(below, scheme, lookup) is some(from)
+    and facies_of(above, scheme, lookup) is some(to)
+    and region.has_change(from, to)
+}
+
+spec fn facies_of(bed: Bed, scheme: [Text], lookup: readonly fn(Str) -> Meaning) -> Int? {
+  if lookup(bed.code) is :facies(name) { scheme.find(name) } else { none }
+}
+
+// The same number, for layers that are already in order.
+pub spec fn column_changes(column: [Layer], region: Region) -> Int {
+  if column.size < 2 { return 0 }
+  below = column[column.size - 2]
+  above = column[column.size - 1]
+  column_changes(column[..column.size - 1], region)
+    + Int(below.top == above.base and region.has_change(below.facies, above.facies))
 }

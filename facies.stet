@@ -2,6 +2,8 @@
 
 pub module
 
+part proofs/facies
+
 import ./chain
 import ./chance
 import ./logs { Region }
@@ -60,6 +62,16 @@ pub fn analyze(wells: [Well], scheme: [Text], lookup: readonly fn(Str) -> Meanin
   claim if succeeds { result.total == changes(wells, :whole, scheme, lookup) }
   claim if succeeds { has_only_changes(result.observed, wells, scheme, lookup) }
 
+  // No succession is reported unless someone could have seen it in the core.
+  claim if succeeds {
+    every from, row in result.observed {
+      every to, count in row {
+        count == 0 or any well in wells { shows_contact(well, scheme[from], scheme[to], lookup) }
+      }
+    }
+  }
+
+  proof changes_are_contacts(wells, scheme, lookup)
   analyze_with(:broken, wells, scheme, lookup)
 }
 
@@ -186,5 +198,17 @@ spec fn has_only_changes(
 ) -> Bool {
   every from, row in observed {
     every to, count in row { count == changes(wells, :cell(from, to), scheme, lookup) }
+  }
+}
+
+spec fn shows_contact(well: Well, from: Str, to: Str, lookup: readonly fn(Str) -> Meaning) -> Bool {
+  any below in well.beds {
+    any above in well.beds {
+      below.top == above.base
+        and lookup(below.code) is :facies(lower)
+        and lower == from
+        and lookup(above.code) is :facies(upper)
+        and upper == to
+    }
   }
 }

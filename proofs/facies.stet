@@ -1,0 +1,47 @@
+// Finds the pair of beds behind a count.
+
+part of facies
+
+proof fn changes_are_contacts(wells: [Well], scheme: [Text], lookup: readonly fn(Str) -> Meaning) {
+  claim every from in 0..scheme.size {
+    every to in 0..scheme.size {
+      changes(wells, :cell(from, to), scheme, lookup) == 0
+        or any well in wells { shows_contact(well, scheme[from], scheme[to], lookup) }
+    }
+  } by {
+    a_change_is_a_contact(wells, from, to, scheme, lookup)
+  }
+}
+
+proof fn a_change_is_a_contact(
+  wells: [Well],
+  from: Int,
+  to: Int,
+  scheme: [Text],
+  lookup: readonly fn(Str) -> Meaning,
+) {
+  require 0 <= from < scheme.size, 0 <= to < scheme.size
+
+  claim changes(wells, :cell(from, to), scheme, lookup) == 0
+    or any well in wells { shows_contact(well, scheme[from], scheme[to], lookup) }
+
+  prove every well in wells {
+    shows_contact(well, scheme[from], scheme[to], lookup)
+      or logs.logged_changes(well.beds, :cell(from, to), scheme, lookup) == 0
+  } by {
+    no_contact_no_change(well, from, to, scheme, lookup)
+  }
+}
+
+proof fn no_contact_no_change(
+  well: Well,
+  from: Int,
+  to: Int,
+  scheme: [Text],
+  lookup: readonly fn(Str) -> Meaning,
+) {
+  require 0 <= from < scheme.size, 0 <= to < scheme.size
+
+  claim shows_contact(well, scheme[from], scheme[to], lookup)
+    or logs.logged_changes(well.beds, :cell(from, to), scheme, lookup) == 0
+}

@@ -22,3 +22,13 @@
 5. Each row of probabilities sums to one within rounding. A facies with no transitions out of it
    gets a row of zeros, never a division by zero.
 6. A log that can't be read in just one way is refused. No bed is silently dropped or guessed at.
+
+## Other rules
+- With the option, one facies on both sides of a gap is merged, and adds nothing to `across_gaps`.
+  Lost intervals that follow one another are a single gap.
+- Each `Well` is its own chain, even if two have the same name.
+- A bed that's logged as lost core is checked for thickness and overlap like any other.
+- Codes and facies names are compared exactly, including case and spaces.
+- If every transition has the same facies at one end, as it must with two facies, the totals allow
+  only one matrix. The expected counts are then the observed ones, and every difference is zero.
+- Only the first problem that's found is reported.

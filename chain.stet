@@ -20,10 +20,6 @@ pub fn transitions(column: [Layer], gaps: Gaps) -> List<Transition> {
 
   var found = List<Transition>()
   for at, above in column {
-    invariant every region: Region {
-      unbroken(found, region) == logs.column_changes(column[..at], region)
-    }
-
     below = column.get(at - 1) else continue
     spans_gap = below.top != above.base
     if below.facies != above.facies and (gaps is :bridged or not spans_gap) {

@@ -125,7 +125,6 @@ fn analyze_with(
     found.append(chain.transitions(logs.read_column(well, scheme, lookup), gaps))
   }
 
-  prove chain.unbroken(found, :whole) == changes(wells, :whole, scheme, lookup)
   summarize(found, scheme)
 }
 

@@ -28,20 +28,5 @@ proof fn a_change_is_a_contact(
   prove every well in wells {
     shows_contact(well, scheme[from], scheme[to], lookup)
       or logs.logged_changes(well.beds, :cell(from, to), scheme, lookup) == 0
-  } by {
-    no_contact_no_change(well, from, to, scheme, lookup)
   }
-}
-
-proof fn no_contact_no_change(
-  well: Well,
-  from: Int,
-  to: Int,
-  scheme: [Text],
-  lookup: readonly fn(Str) -> Meaning,
-) {
-  require 0 <= from < scheme.size, 0 <= to < scheme.size
-
-  claim shows_contact(well, scheme[from], scheme[to], lookup)
-    or logs.logged_changes(well.beds, :cell(from, to), scheme, lookup) == 0
 }

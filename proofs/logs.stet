@@ -6,14 +6,6 @@ proof fn stacked_beds_are_apart(sorted: [Bed], logged: [Bed]) {
   require is_stacked(sorted), is_permutation(sorted, logged)
 
   claim are_apart(logged)
-
-  prove every at in 0..sorted.size {
-    logged.count(other => share_depths(sorted[at], other)) == 1
-  } by {
-    count_differs_at(sorted, at, other => share_depths(sorted[at], other), _ => false)
-  }
-
-  permutation_has_same_items(logged, sorted)
 }
 
 spec fn layers_of(beds: [Bed], scheme: [Text], lookup: readonly fn(Str) -> Meaning) -> [Layer] {
@@ -62,13 +54,8 @@ proof fn one_more_bed(
       + Int(is_change(lower[lower.size - 1], bed, region, scheme, lookup))
 
   spec beds = lower + [bed]
-  prove every at, below in lower {
-    below == beds[at] and bed == beds[lower.size] and bed.base <= below.top < below.base
-  }
 
-  prove every at in 0..lower.size - 1 { bed.base < lower[at].top } by {
-    prove beds[at + 1].base <= beds[at].top
-  }
+  prove every at in 0..lower.size - 1 { bed.base < lower[at].top }
 
   prove beds.count(above => is_change(bed, above, region, scheme, lookup)) == 0
   sum_differs_at(

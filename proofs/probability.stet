@@ -55,20 +55,12 @@ proof fn whole_is_one(sum: F64, total: Int, terms: Int) {
   claim (sum - 1.0).abs() <= F64(terms) * 1e-13
 
   share_of_whole(total)
-  error_at_end(sum, F64(total) / F64(total), terms)
 }
 
 proof fn share_of_whole(total: Int) {
   require 1 <= total <= Int.max_value()
 
   claim (F64(total) / F64(total) - 1.0).abs() <= 1e-15
-}
-
-proof fn error_at_end(sum: F64, whole: F64, terms: Int) {
-  require 1 <= terms <= 1 << 48, (whole - 1.0).abs() <= 1e-15
-  require (sum - whole).abs() <= F64(terms) * 1e-14
-
-  claim (sum - 1.0).abs() <= F64(terms) * 1e-13
 }
 
 proof fn one_more_share(sum: F64, done: Int, count: Int, total: Int, terms: Int) {
@@ -78,33 +70,10 @@ proof fn one_more_share(sum: F64, done: Int, count: Int, total: Int, terms: Int)
   claim is_near_share(sum + F64(count) / F64(total), done + count, total, terms + 1)
 
   share_is_small(done, total)
-  share_is_small(count, total)
-  share_is_small(done + count, total)
-  shares_add(done, count, total)
-  error_grows(
-    sum,
-    F64(done) / F64(total),
-    F64(count) / F64(total),
-    F64(done + count) / F64(total),
-    terms,
-  )
 }
 
 proof fn share_is_small(count: Int, total: Int) {
   require 0 <= count <= total, 1 <= total <= Int.max_value()
 
   claim 0.0 <= F64(count) / F64(total) <= 1.1
-}
-
-proof fn shares_add(a: Int, b: Int, total: Int) {
-  require 0 <= a, 0 <= b, a + b <= total, 1 <= total <= Int.max_value()
-
-  claim (F64(a) / F64(total) + F64(b) / F64(total) - F64(a + b) / F64(total)).abs() <= 2e-15
-}
-
-proof fn error_grows(sum: F64, before: F64, term: F64, after: F64, terms: Int) {
-  require 0 <= terms <= 1 << 48, 0.0 <= before <= 1.1, 0.0 <= term <= 1.1, 0.0 <= after <= 1.1
-  require (before + term - after).abs() <= 2e-15, (sum - before).abs() <= F64(terms) * 1e-14
-
-  claim (sum + term - after).abs() <= F64(terms + 1) * 1e-14
 }

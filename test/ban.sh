@@ -1,5 +1,6 @@
 #!/bin/sh
 # An importer that bans the option can use the rest of the package, but can't count across gaps.
+# Nor can an importer pass a lookup that changes anything.
 set -e
 
 package=$PWD
@@ -53,3 +54,13 @@ write_program analyze_with
 expect_refusal 'not-public.*analyze_with'
 printf 'import lab/facies/chain\n\nfn main() { _ = chain.transitions([], :bridged) }\n' > src/main.stet
 expect_refusal 'not-listed.*chain'
+
+cat > src/main.stet <<END
+import lab/facies
+
+fn main() {
+  var calls = 0
+  _ = facies.analyze([], [], _ => { calls += 1; :unknown })
+}
+END
+expect_refusal 'capture-edited'

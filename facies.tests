@@ -52,6 +52,20 @@ test "the option counts one transition across each gap, and says how many" {
   expect analyze(wells, scheme, lookup).across_gaps == 0
 }
 
+test "a gap of any thickness breaks the chain, and the option counts upward across it" {
+  shallowest = Depth.units(Int.min_value())
+  deepest = Depth.units(Int.max_value())
+  (top, base) =
+    each<(Depth, Depth)>((2, 2.000001), (2, 52), (-400, 12_000), (shallowest + 1, deepest - 1))
+
+  var beds: List<Bed> = [bed(shallowest, top, "M"), bed(base, deepest, "S")]
+  if each(false, true) { beds.push(bed(top, base, "-")) }
+  expect analyze([well(beds)], scheme, lookup).total == 0
+
+  analysis = analyze_across_gaps([well(beds)], scheme, lookup)
+  expect analysis.observed[0][2] == 1 and analysis.total == 1 and analysis.across_gaps == 1
+}
+
 test "the option merges one facies across a gap, and doesn't join wells" {
   wells = [stacked("S-X S"), well([bed(1, 2, "M")])]
   analysis = analyze_across_gaps(wells, scheme, lookup)

@@ -14,13 +14,18 @@ table Piece  | code: Str? | row: Int? {
   not_logged | none       | none
 }
 
-// A core's pieces from base to top, each with a number that sets its thickness.
-type Core = List<(Piece, u8)>
+// From a millionth of a unit of depth to more than a hundred million units.
+data Thickness { digits: u8, magnitude: Magnitude }
+
+type Magnitude = Int where 0 <= it <= 12
+
+// A core's pieces from base to top.
+type Core = List<(Piece, Thickness)>
 
 fn logged(core: Core, seed: u64) -> Well {
   var beds = List<Bed>(), base = Depth.units(300)
   for (piece, thickness) in core {
-    top = base - Depth.units(Int(thickness) + 1)
+    top = base - Depth.units((Int(thickness.digits) + 1) * 10.pow(thickness.magnitude))
     if piece.code is some(code) { beds.push(bed(top, base, code)) }
     base = top
   }

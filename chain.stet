@@ -18,6 +18,12 @@ pub fn transitions(column: [Layer], gaps: Gaps) -> List<Transition> {
     unbroken(result, region) == logs.column_changes(column, region)
   }
 
+  claim if gaps is :bridged {
+    every region: Region {
+      bridging(result, region) == logs.column_gap_changes(column, region)
+    }
+  }
+
   var found = List<Transition>()
   for at, above in column {
     below = column.get(at - 1) else continue
@@ -51,4 +57,9 @@ pub fn count_matrix(found: [Transition], size: Size) -> List<List<Int>> {
 // The number of transitions in a region that span no gap.
 pub spec fn unbroken(found: [Transition], region: Region) -> Int {
   found.count(step => not step.spans_gap and region.has_change(step.from, step.to))
+}
+
+// The number of transitions in a region that span a gap.
+pub spec fn bridging(found: [Transition], region: Region) -> Int {
+  found.count(step => step.spans_gap and region.has_change(step.from, step.to))
 }

@@ -90,6 +90,22 @@ pub restricted fn analyze_across_gaps(
     result.total == changes(wells, :whole, scheme, lookup) + result.across_gaps
   }
 
+  claim if succeeds {
+    result.across_gaps == gap_changes(wells, :whole, scheme, lookup)
+  }
+
+  claim if succeeds { has_gap_changes_too(result.observed, wells, scheme, lookup) }
+
+  // Even across a gap, no succession is reported upside down or from one well to another.
+  claim if succeeds {
+    every from, row in result.observed {
+      every to, count in row {
+        count == 0 or any well in wells { shows_order(well, scheme[from], scheme[to], lookup) }
+      }
+    }
+  }
+
+  proof changes_go_upward(wells, scheme, lookup)
   analyze_with(:bridged, wells, scheme, lookup)
 }
 
@@ -110,6 +126,11 @@ fn analyze_with(
     result.across_gaps == 0 and has_only_changes(result.observed, wells, scheme, lookup)
   }
 
+  claim if succeeds and gaps is :bridged {
+    result.across_gaps == gap_changes(wells, :whole, scheme, lookup)
+      and has_gap_changes_too(result.observed, wells, scheme, lookup)
+  }
+
   check_scheme(scheme)
   var found = List<chain.Transition>()
   for at, well in wells {
@@ -120,6 +141,12 @@ fn analyze_with(
     invariant gaps is :bridged or every step in found { not step.spans_gap }
     invariant every region: Region {
       chain.unbroken(found, region) == changes(wells[..at], region, scheme, lookup)
+    }
+
+    invariant if gaps is :bridged {
+      every region: Region {
+        chain.bridging(found, region) == gap_changes(wells[..at], region, scheme, lookup)
+      }
     }
 
     found.append(chain.transitions(logs.read_column(well, scheme, lookup), gaps))
@@ -135,9 +162,10 @@ fn summarize(found: [chain.Transition], scheme: [Text]) -> Analysis {
 
   claim result.facies == scheme
   claim result.total == chain.unbroken(found, :whole) + result.across_gaps
-  claim if every step in found { not step.spans_gap } {
-    result.across_gaps == 0 and every from, row in result.observed {
-      every to, count in row { count == chain.unbroken(found, :cell(from, to)) }
+  claim result.across_gaps == chain.bridging(found, :whole)
+  claim every from, row in result.observed {
+    every to, count in row {
+      count == chain.unbroken(found, :cell(from, to)) + chain.bridging(found, :cell(from, to))
     }
   }
 
@@ -200,10 +228,49 @@ spec fn has_only_changes(
   }
 }
 
+// The number of changes of facies across the wells' lost core.
+spec fn gap_changes(
+  wells: [Well],
+  region: Region,
+  scheme: [Text],
+  lookup: readonly fn(Str) -> Meaning,
+) -> Int {
+  wells.sum(well => logs.logged_gap_changes(well.beds, region, scheme, lookup))
+}
+
+// Whether each cell counts its own changes, within stretches and across gaps, and nothing else.
+spec fn has_gap_changes_too(
+  observed: [List<Int>],
+  wells: [Well],
+  scheme: [Text],
+  lookup: readonly fn(Str) -> Meaning,
+) -> Bool {
+  every from, row in observed {
+    every to, count in row {
+      count
+        == changes(wells, :cell(from, to), scheme, lookup)
+          + gap_changes(wells, :cell(from, to), scheme, lookup)
+    }
+  }
+}
+
 spec fn shows_contact(well: Well, from: Str, to: Str, lookup: readonly fn(Str) -> Meaning) -> Bool {
   any below in well.beds {
     any above in well.beds {
       below.top == above.base
+        and lookup(below.code) is :facies(lower)
+        and lower == from
+        and lookup(above.code) is :facies(upper)
+        and upper == to
+    }
+  }
+}
+
+// Whether a bed of one facies lies anywhere above a bed of the other.
+spec fn shows_order(well: Well, from: Str, to: Str, lookup: readonly fn(Str) -> Meaning) -> Bool {
+  any below in well.beds {
+    any above in well.beds {
+      above.base <= below.top
         and lookup(below.code) is :facies(lower)
         and lower == from
         and lookup(above.code) is :facies(upper)

@@ -1,6 +1,6 @@
 // Checks a well's log, and turns it into a column of the study's facies from base to top.
 
-part proofs/logs
+part proofs/gaps, proofs/logs
 
 // A depth below the well's datum, in any unit. It's exact because a float's rounding would open
 // gaps between beds that touch.
@@ -56,6 +56,12 @@ pub fn read_column(well: Well, scheme: [Text], lookup: readonly fn(Str) -> Meani
     }
   }
 
+  claim if succeeds {
+    every region: Region {
+      column_gap_changes(result, region) == logged_gap_changes(well.beds, region, scheme, lookup)
+    }
+  }
+
   beds = beds_from_base(well)
   var column = List<Layer>()
   for at, bed in beds {
@@ -78,6 +84,13 @@ pub fn read_column(well: Well, scheme: [Text], lookup: readonly fn(Str) -> Meani
   } by {
     stacked_changes(beds, region, scheme, lookup)
     order_is_ignored(beds, well.beds, region, scheme, lookup)
+  }
+
+  prove every region: Region {
+    column_gap_changes(column, region) == logged_gap_changes(well.beds, region, scheme, lookup)
+  } by {
+    stacked_gap_changes(beds, region, scheme, lookup)
+    gaps_ignore_order(beds, well.beds, region, scheme, lookup)
   }
 
   column
@@ -176,4 +189,52 @@ pub spec fn column_changes(column: [Layer], region: Region) -> Int {
   above = column[column.size - 1]
   column_changes(column[..column.size - 1], region)
     + Int(below.top == above.base and region.has_change(below.facies, above.facies))
+}
+
+// The number of changes of facies where one recovered bed lies above another with only lost core
+// between them, however thick. It too tries every pair of beds.
+pub spec fn logged_gap_changes(
+  beds: [Bed],
+  region: Region,
+  scheme: [Text],
+  lookup: readonly fn(Str) -> Meaning,
+) -> Int {
+  beds.sum(below => beds.count(above => is_gap_change(beds, below, above, region, scheme, lookup)))
+}
+
+spec fn is_gap_change(
+  beds: [Bed],
+  below: Bed,
+  above: Bed,
+  region: Region,
+  scheme: [Text],
+  lookup: readonly fn(Str) -> Meaning,
+) -> Bool {
+  above.base < below.top
+    and is_lost(above.base, below.top, beds, scheme, lookup)
+    and facies_of(below, scheme, lookup) is some(from)
+    and facies_of(above, scheme, lookup) is some(to)
+    and region.has_change(from, to)
+}
+
+// Whether no core was recovered between two depths.
+spec fn is_lost(
+  top: Depth,
+  base: Depth,
+  beds: [Bed],
+  scheme: [Text],
+  lookup: readonly fn(Str) -> Meaning,
+) -> Bool {
+  every bed in beds {
+    facies_of(bed, scheme, lookup) is none or bed.base <= top or base <= bed.top
+  }
+}
+
+// The same number, for layers that are already in order.
+pub spec fn column_gap_changes(column: [Layer], region: Region) -> Int {
+  if column.size < 2 { return 0 }
+  below = column[column.size - 2]
+  above = column[column.size - 1]
+  column_gap_changes(column[..column.size - 1], region)
+    + Int(below.top != above.base and region.has_change(below.facies, above.facies))
 }

@@ -30,3 +30,41 @@ proof fn a_change_is_a_contact(
       or logs.logged_changes(well.beds, :cell(from, to), scheme, lookup) == 0
   }
 }
+
+proof fn changes_go_upward(wells: [Well], scheme: [Text], lookup: readonly fn(Str) -> Meaning) {
+  claim every from in 0..scheme.size {
+    every to in 0..scheme.size {
+      changes(wells, :cell(from, to), scheme, lookup)
+            + gap_changes(wells, :cell(from, to), scheme, lookup)
+          == 0
+        or any well in wells { shows_order(well, scheme[from], scheme[to], lookup) }
+    }
+  } by {
+    a_change_goes_upward(wells, from, to, scheme, lookup)
+  }
+}
+
+proof fn a_change_goes_upward(
+  wells: [Well],
+  from: Int,
+  to: Int,
+  scheme: [Text],
+  lookup: readonly fn(Str) -> Meaning,
+) {
+  require 0 <= from < scheme.size, 0 <= to < scheme.size
+
+  claim changes(wells, :cell(from, to), scheme, lookup)
+        + gap_changes(wells, :cell(from, to), scheme, lookup)
+      == 0
+    or any well in wells { shows_order(well, scheme[from], scheme[to], lookup) }
+
+  prove every well in wells {
+    shows_order(well, scheme[from], scheme[to], lookup)
+      or logs.logged_changes(well.beds, :cell(from, to), scheme, lookup) == 0
+  }
+
+  prove every well in wells {
+    shows_order(well, scheme[from], scheme[to], lookup)
+      or logs.logged_gap_changes(well.beds, :cell(from, to), scheme, lookup) == 0
+  }
+}

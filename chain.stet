@@ -2,6 +2,9 @@
 
 import ./logs { Layer, Region }
 
+// Transitions are found in a list, which has room for this many.
+const max_total = 1 << 48
+
 pub data Transition { from: Size, to: Size, spans_gap: Bool }
 
 // What lost core does to the chain.
@@ -48,10 +51,18 @@ pub fn count_matrix(found: [Transition], size: Size) -> List<List<Int>> {
   }
 
   claim result.sum(row => row.sum()) == found.size
+  claim if every step in found { step.from != step.to } { are_counts(result) }
 
   var counts = List.filled(size, List.filled(size, 0))
   for step in found { counts[step.from][step.to] += 1 }
   counts
+}
+
+// Whether a matrix is square, has a zero diagonal, and could count a list of transitions.
+pub spec fn are_counts(matrix: [List<Int>]) -> Bool {
+  matrix.sum(row => row.sum()) <= max_total and every at, row in matrix {
+    row.size == matrix.size and row[at] == 0 and every count in row { count >= 0 }
+  }
 }
 
 // The number of transitions in a region that span no gap.

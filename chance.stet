@@ -14,18 +14,22 @@
 // On the diagonal that's a quadratic, which gives a facies' repeats from the grand total. That
 // leaves one unknown, which is found by bisection.
 
+import ./chain { are_counts }
+
 // The numbers of transitions out of a facies and into it.
 data Totals { outgoing: F64, incoming: F64 }
 
-// Takes a square matrix of counts whose diagonal is zero.
 pub fn expected_counts(observed: [List<Int>]) -> List<List<F64>> {
-  proved require every at, row in observed { row.size == observed.size and row[at] == 0 }
+  proved require are_counts(observed)
 
   claim result.size == observed.size
   claim every at, row in result { row.size == observed.size and identical(row[at], 0.0) }
 
-  outgoing = observed.map(row => row.sum())
-  incoming = List.filled_by(observed.size, to => observed.sum(row => row[to]))
+  outgoing = List.filled_by(observed.size, from => row_total(observed, from))
+  incoming = List.filled_by(observed.size, to => column_total(observed, to))
+  prove outgoing == observed.map(row => row.sum())
+  prove outgoing.sum() == observed.sum(row => row.sum())
+  prove every count in outgoing { count >= 0 }
   total = outgoing.sum()
   apart = List.filled_by(observed.size, at => total - outgoing[at] - incoming[at])
 
@@ -46,6 +50,26 @@ pub fn expected_counts(observed: [List<Int>]) -> List<List<F64>> {
   }))
 }
 
+fn row_total(observed: [List<Int>], from: Size) -> Int {
+  proved require are_counts(observed) and from < observed.size
+
+  claim result == observed[from].sum() and 0 <= result <= observed.sum(row => row.sum())
+
+  prove every row in observed { 0 <= row.sum() }
+  prove observed[from].sum() <= observed.sum(row => row.sum())
+  observed[from].sum()
+}
+
+fn column_total(observed: [List<Int>], to: Size) -> Int {
+  proved require are_counts(observed) and to < observed.size
+
+  claim result == observed.sum(row => row[to]) and 0 <= result <= observed.sum(row => row.sum())
+
+  prove every row in observed { 0 <= row[to] <= row.sum() }
+  prove observed.sum(row => row[to]) <= observed.sum(row => row.sum())
+  observed.sum(row => row[to])
+}
+
 // The smallest grand total for which a facies' quadratic has a root. The facies for which it's
 // largest is the hub, and is the only one whose repeats can be the larger of the two roots.
 fn least_grand_total(totals: Totals) -> F64 {
@@ -56,6 +80,10 @@ fn least_grand_total(totals: Totals) -> F64 {
 // hub's row and column. It has to equal the transitions that are apart from the hub plus the other
 // facies' repeats, and those repeats add up to no more than the total.
 fn fit_repeats(totals: [Totals], hub: Size, apart: F64, total: F64) -> List<F64> {
+  require hub < totals.size
+
+  claim result.size == totals.size
+
   var low = apart, high = apart + total
 
   // This narrows the range of any 64-bit total to less than a float can tell apart.
@@ -70,6 +98,10 @@ fn fit_repeats(totals: [Totals], hub: Size, apart: F64, total: F64) -> List<F64>
 }
 
 fn repeats_for(totals: [Totals], hub: Size, block: F64) -> List<F64> {
+  require hub < totals.size
+
+  claim result.size == totals.size
+
   Totals { outgoing, incoming } = totals[hub]
   hub_repeats = outgoing * incoming / block
   grand_total = outgoing + incoming + block + hub_repeats

@@ -2,6 +2,9 @@
 
 pub module
 
+// This covers the modules below too, but not the caller's lookup.
+must not panic
+
 part proofs/facies
 
 import ./chain
@@ -138,15 +141,13 @@ fn analyze_with(
       step.from != step.to and step.from < scheme.size and step.to < scheme.size
     }
 
-    invariant gaps is :bridged or every step in found { not step.spans_gap }
     invariant every region: Region {
       chain.unbroken(found, region) == changes(wells[..at], region, scheme, lookup)
     }
 
-    invariant if gaps is :bridged {
-      every region: Region {
-        chain.bridging(found, region) == gap_changes(wells[..at], region, scheme, lookup)
-      }
+    invariant every region: Region {
+      chain.bridging(found, region)
+        == if gaps is :bridged { gap_changes(wells[..at], region, scheme, lookup) } else { 0 }
     }
 
     found.append(chain.transitions(logs.read_column(well, scheme, lookup), gaps))

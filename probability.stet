@@ -5,6 +5,7 @@ part proofs/probability
 // Returns each count's share of its row's total, or zeros for a row that has no transitions.
 pub fn row_probabilities(counts: [Int]) -> List<F64> {
   proved require every count in counts { count >= 0 }
+  proved require counts.sum() <= Int.max_value()
 
   claim are_probabilities(result, counts)
 
@@ -30,6 +31,9 @@ pub spec fn are_probabilities(row: [F64], counts: [Int]) -> Bool {
 // Returns each probability less the one that chance gives. A row's expected counts have the same
 // total as its observed ones, so that's the difference of the counts as a share of the total.
 pub fn row_differences(counts: [Int], count_differences: [F64]) -> List<F64> {
+  proved require every count in counts { count >= 0 }
+  proved require counts.sum() <= Int.max_value()
+
   total = counts.sum()
   count_differences.map(difference => share(difference, total))
 }

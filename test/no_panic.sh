@@ -1,0 +1,27 @@
+#!/bin/sh
+# An importer isn't warned of any guard, and can call both analyses from code that must not panic.
+set -e
+
+package=$PWD
+importer=$(mktemp -d)
+trap 'rm -r "$importer"' EXIT
+cd "$importer"
+mkdir src
+cp "$package/package.stet" .
+stet add "$package" lab/facies > report 2>&1 || { cat report; exit 1; }
+if grep 'unproved guard' report; then exit 1; fi
+
+cat > src/main.stet <<END
+must not panic
+
+import lab/facies { Bed, Well }
+
+fn main() {
+  beds = [Bed { top: 1, base: 2, code: "mud" }, Bed { top: 3, base: 4, code: "sand" }]
+  wells = [Well { name: "A-1", beds }]
+  broken = facies.analyze(wells, ["sand", "mud"], code => :facies(code))
+  bridged = facies.analyze_across_gaps(wells, ["sand", "mud"], code => :facies(code))
+  Console.print("{broken.total} {bridged.total}")
+}
+END
+stet prove

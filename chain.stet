@@ -3,7 +3,7 @@
 import ./logs { Layer, Region }
 
 // Transitions are found in a list, which has room for this many.
-const max_total = 1 << 48
+pub const max_total = 1 << 48
 
 pub data Transition { from: Size, to: Size, spans_gap: Bool }
 

@@ -14,6 +14,8 @@
 // On the diagonal that's a quadratic, which gives a facies' repeats from the grand total. That
 // leaves one unknown, which is found by bisection.
 
+part proofs/chance
+
 import ./chain { are_counts }
 
 // The numbers of transitions out of a facies and into it.
@@ -22,32 +24,92 @@ data Totals { outgoing: F64, incoming: F64 }
 pub fn expected_counts(observed: [List<Int>]) -> List<List<F64>> {
   proved require are_counts(observed)
 
-  claim result.size == observed.size
-  claim every at, row in result { row.size == observed.size and identical(row[at], 0.0) }
+  claim are_expected(result, observed.size)
 
   outgoing = List.filled_by(observed.size, from => row_total(observed, from))
   incoming = List.filled_by(observed.size, to => column_total(observed, to))
-  prove outgoing == observed.map(row => row.sum())
-  prove outgoing.sum() == observed.sum(row => row.sum())
-  prove every count in outgoing { count >= 0 }
-  total = outgoing.sum()
+  total = matrix_total(observed)
+  prove every at in 0..observed.size { outgoing[at] + incoming[at] <= total } by {
+    ends_differ(observed, at)
+  }
+
   apart = List.filled_by(observed.size, at => total - outgoing[at] - incoming[at])
 
   // If every transition has the same facies at one end, no other matrix has these totals.
-  if observed.is_empty() or apart.has(0) { return observed.map(row => row.map(F64)) }
+  if observed.is_empty() or apart.has(0) { return as_floats(observed) }
+  fitted_counts(outgoing, incoming, total)
+}
 
-  totals = List.filled_by(observed.size, at => Totals {
+// Whether a matrix is square, has a zero diagonal, and has only finite cells that aren't negative.
+pub spec fn are_expected(matrix: [List<F64>], size: Int) -> Bool {
+  matrix.size == size and every at, row in matrix {
+    row.size == size and identical(row[at], 0.0) and every cell in row { 0.0 <= cell <= 1e60 }
+  }
+}
+
+fn as_floats(observed: [List<Int>]) -> List<List<F64>> {
+  proved require are_counts(observed)
+
+  claim are_expected(result, observed.size)
+
+  observed.map(row => row.map(F64))
+}
+
+fn fitted_counts(outgoing: [Int], incoming: [Int], total: Int) -> List<List<F64>> {
+  proved require outgoing.size == incoming.size >= 1 and total <= chain.max_total
+  proved require every at in 0..outgoing.size {
+    outgoing[at] >= 0 and incoming[at] >= 0 and outgoing[at] + incoming[at] < total
+  }
+
+  claim are_expected(result, outgoing.size)
+
+  totals = List.filled_by(outgoing.size, at => Totals {
     outgoing: F64(outgoing[at]),
     incoming: F64(incoming[at]),
   })
 
+  prove every at, each in totals { is_part(each, F64(total)) } by {
+    parts_as_floats(outgoing[at], incoming[at], total)
+  }
+
   hub = totals.find_max_by(least_grand_total) else panic("there's at least one facies")
-  repeats = fit_repeats(totals, hub, F64(apart[hub]), F64(total))
-  grand_total = F64(total) + repeats.sum()
-  List.filled_by(observed.size, from => List.filled_by(observed.size, to => {
+  apart = total - outgoing[hub] - incoming[hub]
+  proof parts_as_floats(outgoing[hub], incoming[hub], total)
+  independent_counts(totals, fit_repeats(totals, hub, F64(apart), F64(total)), F64(total))
+}
+
+// Returns the cells off the diagonal of the independent matrix that has these repeats.
+fn independent_counts(totals: [Totals], repeats: [F64], total: F64) -> List<List<F64>> {
+  proved require repeats.size == totals.size and are_repeats(repeats)
+  proved require every each in totals { is_part(each, total) }
+  proved require 1.0 <= total <= 3e14
+
+  claim are_expected(result, totals.size)
+
+  proof sum_of_repeats(repeats)
+  grand_total = total + repeats.sum()
+  prove 1.0 <= grand_total <= 1e50
+  List.filled_by(totals.size, from => List.filled_by(totals.size, to => {
     if from == to { return 0.0 }
     (totals[from].outgoing + repeats[from]) * (totals[to].incoming + repeats[to]) / grand_total
   }))
+}
+
+fn matrix_total(observed: [List<Int>]) -> Int {
+  proved require are_counts(observed)
+
+  claim result == observed.sum(row => row.sum())
+
+  var total = 0
+  for from in 0..observed.size {
+    invariant total == observed[..from].sum(row => row.sum())
+
+    prove every row in observed { 0 <= row.sum() }
+    prove observed[..from + 1].sum(row => row.sum()) <= observed.sum(row => row.sum())
+    total += row_total(observed, from)
+  }
+
+  total
 }
 
 fn row_total(observed: [List<Int>], from: Size) -> Int {
@@ -81,19 +143,27 @@ fn least_grand_total(totals: Totals) -> F64 {
 // facies' repeats, and those repeats add up to no more than the total.
 fn fit_repeats(totals: [Totals], hub: Size, apart: F64, total: F64) -> List<F64> {
   require hub < totals.size
+  proved require every each in totals { is_part(each, total) }
+  proved require is_rest(totals[hub], apart, total) and apart <= 3e14
 
-  claim result.size == totals.size
+  claim result.size == totals.size and are_repeats(result)
 
-  var low = apart, high = apart + total
+  var low = apart, width = total
 
   // This narrows the range of any 64-bit total to less than a float can tell apart.
-  for _ in 0..128 {
-    block = (low + high) / 2.0
+  for round in 0..128 {
+    invariant 0.0 <= width <= 3e14 and apart <= low <= 3e14 + F64(round) * 4e14
+
+    width /= 2.0
+    block = low + width
+    prove apart <= block <= 1e17
     var others = repeats_for(totals, hub, block)
     others[hub] = 0.0
-    if apart + others.sum() > block { low = block } else { high = block }
+    if apart + others.sum() > block { low = block }
   }
 
+  prove apart <= low <= 1e17
+  prove is_rest(totals[hub], low, total)
   repeats_for(totals, hub, low)
 }
 
@@ -101,10 +171,23 @@ fn repeats_for(totals: [Totals], hub: Size, block: F64) -> List<F64> {
   require hub < totals.size
 
   claim result.size == totals.size
+  claim every total: F64 {
+    if is_rest(totals[hub], block, total) and every each in totals { is_part(each, total) } {
+      are_repeats(result)
+    }
+  }
 
   Totals { outgoing, incoming } = totals[hub]
   hub_repeats = outgoing * incoming / block
   grand_total = outgoing + incoming + block + hub_repeats
+  prove every total: F64 {
+    if is_rest(totals[hub], block, total) and is_part(totals[hub], total) {
+      0.0 <= hub_repeats <= 9.1e28 and total - 0.5 <= grand_total <= 1e29
+    }
+  } by {
+    grand_total_is_bounded(totals[hub], block, total)
+  }
+
   List.filled_by(totals.size, at => {
     if at == hub { hub_repeats } else { smaller_root(totals[at], grand_total) }
   })
@@ -113,6 +196,10 @@ fn repeats_for(totals: [Totals], hub: Size, block: F64) -> List<F64> {
 // Solves repeats * grand_total = (outgoing + repeats) * (incoming + repeats), in the form that
 // doesn't lose a small root to cancellation.
 fn smaller_root(totals: Totals, grand_total: F64) -> F64 {
+  claim every total: F64 {
+    if is_part(totals, total) and total - 0.5 <= grand_total <= 1e29 { 0.0 <= result <= 9e29 }
+  }
+
   product = totals.outgoing * totals.incoming
   if product == 0.0 { return 0.0 }
   rest = grand_total - totals.outgoing - totals.incoming

@@ -45,6 +45,9 @@ pub type Analysis {
   pub readonly across_gaps: Int,
 }
   claim is_hollow(@observed, @facies.size, 0) and is_hollow(@expected, @facies.size, 0.0)
+  claim every row in @expected {
+    every count in row { count.is_finite() and count >= 0.0 }
+  }
   claim @total == @observed.sum(row => row.sum())
   claim @probabilities.size == @observed.size and every from, counts in @observed {
     probability.are_probabilities(@probabilities[from], counts)

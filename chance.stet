@@ -43,7 +43,7 @@ pub fn expected_counts(observed: [List<Int>]) -> List<List<F64>> {
 // Whether a matrix is square, has a zero diagonal, and has only finite cells that aren't negative.
 pub spec fn are_expected(matrix: [List<F64>], size: Int) -> Bool {
   matrix.size == size and every at, row in matrix {
-    row.size == size and identical(row[at], 0.0) and every cell in row { 0.0 <= cell <= 1e60 }
+    row.size == size and identical(row[at], 0.0) and every cell in row { 0.0 <= cell <= 9e59 }
   }
 }
 
@@ -212,6 +212,17 @@ fn smaller_root(totals: Totals, grand_total: F64) -> F64 {
 // Returns how many more times each of a row's transitions was seen than chance expects.
 pub fn row_differences(observed: [Int], expected: [F64]) -> List<F64> {
   require observed.size == expected.size
+  proved require every count in observed { count >= 0 }
+  proved require every count in expected { 0.0 <= count <= 9e59 }
+
+  claim are_differences(result, observed, expected)
 
   List.filled_by(observed.size, to => F64(observed[to]) - expected[to])
+}
+
+// Whether each cell is finite, and is the observed count less the expected one.
+pub spec fn are_differences(row: [F64], observed: [Int], expected: [F64]) -> Bool {
+  row.size == observed.size == expected.size and every to, difference in row {
+    difference.is_finite() and identical(difference, F64(observed[to]) - expected[to])
+  }
 }

@@ -52,10 +52,23 @@ pub type Analysis {
   claim @probabilities.size == @observed.size and every from, counts in @observed {
     probability.are_probabilities(@probabilities[from], counts)
   }
+  claim is_difference_matrix(@differences, @facies.size)
+  claim is_difference_matrix(@probability_differences, @facies.size)
+  claim every from, counts in @observed {
+    chance.are_differences(@differences[from], counts, @expected[from])
+  }
+  claim every from, counts in @observed {
+    probability.are_differences(@probability_differences[from], counts, @expected[from])
+  }
 
 // Whether a matrix is square, and has zero all along its diagonal.
 spec fn is_hollow<T: Exact>(matrix: [List<T>], size: Int, zero: T) -> Bool {
   matrix.size == size and every at, row in matrix { row.size == size and identical(row[at], zero) }
+}
+
+// The same for floats that are worked out, whose zeros may have either sign.
+spec fn is_difference_matrix(matrix: [List<F64>], size: Int) -> Bool {
+  matrix.size == size and every at, row in matrix { row.size == size and row[at] == 0.0 }
 }
 
 // Counts the upward transitions in all of the wells together. Lost core breaks the chain.
@@ -178,15 +191,21 @@ fn summarize(found: [chain.Transition], scheme: [Text]) -> Analysis {
   differences =
     List.filled_by(scheme.size, from => { chance.row_differences(observed[from], expected[from]) })
 
+  probability_differences = List.filled_by(scheme.size, from => {
+    probability.row_differences(observed[from], differences[from])
+  })
+
+  prove every at, row in probability_differences { row.size == scheme.size and row[at] == 0.0 } by {
+    probability.nothing_differs_by_zero(row, observed[at], expected[at], at)
+  }
+
   Analysis {
     facies: scheme,
     observed,
     expected,
     probabilities: observed.map(probability.row_probabilities),
     differences,
-    probability_differences: List.filled_by(scheme.size, from => {
-      probability.row_differences(observed[from], differences[from])
-    }),
+    probability_differences,
     total: found.size,
     across_gaps: found.count(step => step.spans_gap),
   }

@@ -2,6 +2,8 @@
 
 part proofs/probability
 
+import ./chance
+
 // Returns each count's share of its row's total, or zeros for a row that has no transitions.
 pub fn row_probabilities(counts: [Int]) -> List<F64> {
   proved require every count in counts { count >= 0 }
@@ -34,8 +36,29 @@ pub fn row_differences(counts: [Int], count_differences: [F64]) -> List<F64> {
   proved require every count in counts { count >= 0 }
   proved require counts.sum() <= Int.max_value()
 
+  claim every expected: List<F64> {
+    if chance.are_differences(count_differences, counts, expected) {
+      are_differences(result, counts, expected)
+    }
+  }
+
   total = counts.sum()
   count_differences.map(difference => share(difference, total))
+}
+
+// Whether each cell is finite, and is observed less expected as a share of the row's total. A row
+// that has no transitions is all zeros.
+pub spec fn are_differences(row: [F64], counts: [Int], expected: [F64]) -> Bool {
+  total = counts.sum()
+  row.size == counts.size == expected.size
+    and 0 <= total <= Int.max_value()
+    and every to, difference in row {
+      difference.is_finite()
+        and identical(
+          difference,
+          if total == 0 { 0.0 } else { (F64(counts[to]) - expected[to]) / F64(total) },
+        )
+    }
 }
 
 fn share(part: F64, total: Int) -> F64 {

@@ -77,3 +77,18 @@ proof fn share_is_small(count: Int, total: Int) {
 
   claim 0.0 <= F64(count) / F64(total) <= 1.1
 }
+
+pub proof fn nothing_differs_by_zero(row: [F64], counts: [Int], expected: [F64], at: Int) {
+  require are_differences(row, counts, expected), 0 <= at < row.size
+  require counts[at] == 0, identical(expected[at], 0.0)
+
+  claim row[at] == 0.0
+
+  if counts.sum() > 0 { share_of_nothing(counts.sum()) }
+}
+
+proof fn share_of_nothing(total: Int) {
+  require 1 <= total <= Int.max_value()
+
+  claim (F64(0) - 0.0) / F64(total) == 0.0
+}

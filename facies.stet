@@ -77,6 +77,11 @@ spec fn is_difference_matrix(matrix: [List<F64>], size: Int) -> Bool {
 pub fn analyze(wells: [Well], scheme: [Text], lookup: readonly fn(Str) -> Meaning) -> Analysis
     fails RepeatedFacies | BadLog {
   claim succeeds == is_sound_study(wells, scheme, lookup)
+  claim if fails RepeatedFacies(repeated) { scheme.count_of(repeated.name) > 1 }
+  claim if fails BadLog(problem) {
+    any well in wells { logs.is_problem_of(problem, well, scheme, lookup) }
+  }
+
   claim if succeeds { result.facies == scheme and result.across_gaps == 0 }
   claim if succeeds { result.total == changes(wells, :whole, scheme, lookup) }
   claim if succeeds { has_only_changes(result.observed, wells, scheme, lookup) }
@@ -104,6 +109,11 @@ pub restricted fn analyze_across_gaps(
   weakens "A transition across lost core was never seen, and the missing beds may be of any facies."
 
   claim succeeds == is_sound_study(wells, scheme, lookup)
+  claim if fails RepeatedFacies(repeated) { scheme.count_of(repeated.name) > 1 }
+  claim if fails BadLog(problem) {
+    any well in wells { logs.is_problem_of(problem, well, scheme, lookup) }
+  }
+
   claim if succeeds { result.facies == scheme }
   claim if succeeds {
     result.total == changes(wells, :whole, scheme, lookup) + result.across_gaps
@@ -136,6 +146,11 @@ fn analyze_with(
   lookup: readonly fn(Str) -> Meaning,
 ) -> Analysis {
   claim succeeds == is_sound_study(wells, scheme, lookup)
+  claim if fails RepeatedFacies(repeated) { scheme.count_of(repeated.name) > 1 }
+  claim if fails BadLog(problem) {
+    any well in wells { logs.is_problem_of(problem, well, scheme, lookup) }
+  }
+
   claim if succeeds { result.facies == scheme }
   claim if succeeds {
     result.total == changes(wells, :whole, scheme, lookup) + result.across_gaps
@@ -213,6 +228,7 @@ fn summarize(found: [chain.Transition], scheme: [Text]) -> Analysis {
 
 fn check_scheme(scheme: [Text]) {
   claim succeeds == has_no_repeats(scheme)
+  claim if fails RepeatedFacies(repeated) { scheme.count_of(repeated.name) > 1 }
 
   for at, name in scheme {
     if scheme[..at].has(name) { fail RepeatedFacies { name } }

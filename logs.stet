@@ -46,6 +46,7 @@ pub data Layer { top: Depth, base: Depth, facies: Size }
 // whether it was logged under a code or not logged at all.
 pub fn read_column(well: Well, scheme: [Text], lookup: readonly fn(Str) -> Meaning) -> List<Layer> {
   claim succeeds == is_sound(well, scheme, lookup)
+  claim if fails BadLog(problem) { is_problem_of(problem, well, scheme, lookup) }
   claim if succeeds {
     every layer in result { layer.facies < scheme.size }
   }
@@ -99,6 +100,7 @@ pub fn read_column(well: Well, scheme: [Text], lookup: readonly fn(Str) -> Meani
 // Beds that overlap or have no thickness are refused, since they have no one order.
 fn beds_from_base(well: Well) -> List<Bed> {
   claim succeeds == are_apart(well.beds)
+  claim if fails BadLog(problem) { has_bad_depths(problem, well) }
   claim if succeeds { is_permutation(result, well.beds) and is_stacked(result) }
 
   if well.beds.first_where(bed => bed.base <= bed.top) is some(bed) {
@@ -124,6 +126,31 @@ pub spec fn is_sound(well: Well, scheme: [Text], lookup: readonly fn(Str) -> Mea
       :lost_core => true
       :unknown => false
     }
+  }
+}
+
+// Whether a refusal names this well, one of its beds, and something that's wrong with that bed.
+pub spec fn is_problem_of(
+  problem: BadLog,
+  well: Well,
+  scheme: [Text],
+  lookup: readonly fn(Str) -> Meaning,
+) -> Bool {
+  problem.well == well.name and well.beds.has(problem.bed) and match problem.reason {
+    :no_thickness | :overlaps(_) => has_bad_depths(problem, well)
+    :unknown_code => lookup(problem.bed.code) is :unknown
+    :not_in_scheme(name) =>
+      lookup(problem.bed.code) is :facies(found) and found == name and not scheme.has(name)
+  }
+}
+
+spec fn has_bad_depths(problem: BadLog, well: Well) -> Bool {
+  bed = problem.bed
+  problem.well == well.name and well.beds.has(bed) and match problem.reason {
+    :no_thickness => bed.base <= bed.top
+    // A bed only overlaps itself if it was logged twice.
+    :overlaps(other) => share_depths(bed, other) and well.beds.count_of(other) > Int(other == bed)
+    :unknown_code | :not_in_scheme(_) => false
   }
 }
 

@@ -1,3 +1,5 @@
+import random
+
 fn is_near(a: F64, b: F64) -> Bool { (a - b).abs() <= 1e-9 * (1.0 + b.abs()) }
 
 fn all_near(a: [List<F64>], b: [List<F64>]) -> Bool {
@@ -94,5 +96,35 @@ test "rows and columns keep their totals when some facies dwarf the others" {
   sizes = [0, 1, 2, 1_000_000]
   for pick in 0..4096 {
     expect_same_totals(matrix_of(3, List.filled_by(6, at => sizes[(pick >> (2 * at)) & 3])))
+  }
+}
+
+test "rows and columns keep their totals when two large facies nearly tie" {
+  sizes = [0, 1, 1_000_000, 1_000_001]
+  for pick in 0..4096 {
+    expect_same_totals(matrix_of(3, List.filled_by(6, at => sizes[(pick >> (2 * at)) & 3])))
+  }
+}
+
+type SchemeSize = Int where 4 <= it <= 12
+
+// Only one matrix has both the observed totals and a factor for each row and for each column.
+test "a larger study's fit keeps the totals, and favors no pair of facies" (
+  size: SchemeSize,
+  seed: u64,
+) {
+  var rng = random.new(seed)
+  counts = List.filled_by(size * (size - 1), _ => rng.below(10.pow(rng.below(6))))
+  observed = matrix_of(size, counts)
+  expect_same_totals(observed)
+
+  fit = expected_counts(observed)
+  for a in 0..size {
+    for b in 0..a {
+      others = List.filled_by(size, at => at).filter(at => at != a and at != b)
+      from_a = others.sum(to => fit[a][to])
+      from_b = others.sum(to => fit[b][to])
+      for to in others { expect is_near(fit[a][to] * from_b, fit[b][to] * from_a) }
+    }
   }
 }

@@ -67,6 +67,7 @@ fn expect_consistent(analysis: Analysis) {
     expect is_near(analysis.probabilities[from].sum(), if outgoing == 0.0 { 0.0 } else { 1.0 })
     for to, count in row {
       expected = analysis.expected[from][to]
+      expect 0.0 <= expected <= outgoing + 1e-9
       expect analysis.differences[from][to] == F64(count) - expected
       (seen, by_chance) = if outgoing == 0.0 {
         (0.0, 0.0)

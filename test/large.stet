@@ -33,7 +33,9 @@ fn main() {
     panic("counted {bridged.across_gaps} of {bridged.total} across gaps")
   }
 
-  for from, row in broken.differences {
-    if not (row.sum().abs() <= 1e-6) { panic("chance changed the total of row {from}") }
+  for at, row in broken.differences {
+    if not (row.sum().abs() <= 1e-6) { panic("chance changed the total of row {at}") }
+    column = broken.differences.sum(each => each[at])
+    if not (column.abs() <= 1e-6) { panic("chance changed the total of column {at}") }
   }
 }

@@ -3,6 +3,11 @@
 # Nor can an importer pass a lookup that changes anything.
 set -e
 
+# A new public function could bridge gaps without being marked, so one has to be added here too.
+test "$(grep -l '^pub module' ./*.stet)" = ./facies.stet
+test "$(stet doc facies.stet --quiet | grep -o '^pub .*fn [A-Za-z_.]*')" = "pub fn analyze
+pub restricted fn analyze_across_gaps"
+
 package=$PWD
 importer=$(mktemp -d)
 trap 'rm -r "$importer"' EXIT
@@ -54,6 +59,9 @@ write_program analyze_with
 expect_refusal 'not-public.*analyze_with'
 printf 'import lab/facies/chain\n\nfn main() { _ = chain.transitions([], :bridged) }\n' > src/main.stet
 expect_refusal 'not-listed.*chain'
+printf 'import lab/facies/proved\n\nfn main() { _ = proved.analyze_across_gaps_by_table([], [], Map()) }\n' \
+  > src/main.stet
+expect_refusal 'not-listed.*proved'
 
 cat > src/main.stet <<END
 import lab/facies

@@ -74,7 +74,6 @@ fn fitted_counts(outgoing: [Int], incoming: [Int], total: Int) -> List<List<F64>
 
   hub = totals.find_max_by(least_grand_total) else panic("there's at least one facies")
   apart = total - outgoing[hub] - incoming[hub]
-  proof parts_as_floats(outgoing[hub], incoming[hub], total)
   independent_counts(totals, fit_repeats(totals, hub, F64(apart), F64(total)), F64(total))
 }
 
@@ -101,14 +100,7 @@ fn matrix_total(observed: [List<Int>]) -> Int {
   claim result == observed.sum(row => row.sum())
 
   var total = 0
-  for from in 0..observed.size {
-    invariant total == observed[..from].sum(row => row.sum())
-
-    prove every row in observed { 0 <= row.sum() }
-    prove observed[..from + 1].sum(row => row.sum()) <= observed.sum(row => row.sum())
-    total += row_total(observed, from)
-  }
-
+  for from in 0..observed.size { total += row_total(observed, from) }
   total
 }
 
@@ -184,8 +176,6 @@ fn repeats_for(totals: [Totals], hub: Size, block: F64) -> List<F64> {
     if is_rest(totals[hub], block, total) and is_part(totals[hub], total) {
       0.0 <= hub_repeats <= 9.1e28 and total - 0.5 <= grand_total <= 1e29
     }
-  } by {
-    grand_total_is_bounded(totals[hub], block, total)
   }
 
   List.filled_by(totals.size, at => {

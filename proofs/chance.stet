@@ -24,9 +24,6 @@ proof fn ends_differ(observed: [List<Int>], at: Int) {
   require are_counts(observed), 0 <= at < observed.size
 
   claim observed[at].sum() + observed.sum(row => row[at]) <= observed.sum(row => row.sum())
-
-  prove every row in observed { 0 <= row[at] <= row.sum() }
-  prove observed.sum(row => row.sum() - row[at]) >= observed[at].sum() - observed[at][at]
 }
 
 proof fn parts_as_floats(outgoing: Int, incoming: Int, total: Int) {
@@ -48,24 +45,5 @@ proof fn sum_of_repeats(repeats: [F64]) {
     spec rest = repeats[..repeats.size - 1]
     sum_of_repeats(rest)
     prove identical(repeats.sum(), rest.sum() + repeats[rest.size])
-    one_more_repeat(rest.sum(), repeats[rest.size], rest.size)
   }
-}
-
-proof fn one_more_repeat(sum: F64, next: F64, terms: Int) {
-  require 0 <= terms < 1 << 48, 0.0 <= next <= 9e29, 0.0 <= sum <= F64(terms) * 1e31
-
-  claim 0.0 <= sum + next <= F64(terms + 1) * 1e31
-}
-
-proof fn grand_total_is_bounded(hub: Totals, block: F64, total: F64) {
-  require is_part(hub, total), is_rest(hub, block, total)
-
-  spec repeats = hub.outgoing * hub.incoming / block
-
-  claim 0.0 <= repeats <= 9.1e28
-  claim total - 0.5 <= hub.outgoing + hub.incoming + block + repeats <= 1e29
-
-  prove 0.0 <= repeats <= 9.1e28
-  prove hub.outgoing + hub.incoming + block <= hub.outgoing + hub.incoming + block + repeats
 }

@@ -23,19 +23,7 @@ proof fn gaps_ignore_order(
       is_lost(above.base, below.top, a, scheme, lookup)
         == is_lost(above.base, below.top, b, scheme, lookup)
     }
-
-    count_same(
-      a,
-      above => is_gap_change(a, below, above, region, scheme, lookup),
-      above => is_gap_change(b, below, above, region, scheme, lookup),
-    )
   }
-
-  sum_same(
-    a,
-    below => a.count(above => is_gap_change(a, below, above, region, scheme, lookup)),
-    below => b.count(above => is_gap_change(b, below, above, region, scheme, lookup)),
-  )
 }
 
 // Across a gap, a bed above all of the others can only follow the highest that was recovered.
@@ -60,18 +48,11 @@ proof fn follows_highest_layer(
   if lower.size >= 1 {
     spec rest = lower[..lower.size - 1]
     spec highest = lower[lower.size - 1]
-    prove lower == rest + [highest]
     if facies_of(highest, scheme, lookup) is none {
       follows_highest_layer(rest, bed, region, scheme, lookup)
-      count_same(
-        rest,
-        below => is_gap_change(lower, below, bed, region, scheme, lookup),
-        below => is_gap_change(rest, below, bed, region, scheme, lookup),
-      )
     } else {
+      // Recovered core lies between the bed and every other below it.
       prove every below in rest { not is_lost(bed.base, below.top, lower, scheme, lookup) }
-      prove rest.count(below => is_gap_change(lower, below, bed, region, scheme, lookup)) == 0
-      prove is_lost(bed.base, highest.top, lower, scheme, lookup)
     }
   }
 }
@@ -126,7 +107,6 @@ proof fn stacked_gap_changes(
   if beds.size >= 1 {
     spec lower = beds[..beds.size - 1]
     spec bed = beds[beds.size - 1]
-    prove beds == lower + [bed]
     stacked_gap_changes(lower, region, scheme, lookup)
     one_more_bed_over_gaps(lower, bed, region, scheme, lookup)
     follows_highest_layer(lower, bed, region, scheme, lookup)

@@ -17,11 +17,16 @@
    well to another.
 3. Every change of facies within a recovered stretch is counted once, upward, in its own cell, so
    the total is the number of those changes.
-4. If I do count across gaps, I'm told exactly how many transitions that added, and a program that
-   bans the option can't be built with it.
+4. If I do count across gaps, each change of facies across a gap of any thickness is counted once,
+   upward. I'm told exactly how many transitions that added, and a program that bans the option
+   can't be built with it.
 5. Each row of probabilities sums to one within rounding. A facies with no transitions out of it
    gets a row of zeros, never a division by zero.
 6. A log that can't be read in just one way is refused. No bed is silently dropped or guessed at.
+   The refusal names a problem that's really there.
+7. No result is infinite or NaN, and no expected count is negative. Each difference is observed less
+   expected.
+8. No log or scheme can make a call panic.
 
 ## Other rules
 - With the option, one facies on both sides of a gap is merged, and adds nothing to `across_gaps`.

@@ -70,20 +70,30 @@ limits src/main.stet
 ```
 
 ## What's proved
-These hold for every call that returns, given a lookup that always answers the same for one code.
-- The observed and the expected counts have zero diagonals.
+These are proved for any lookup that always answers the same for one code.
+- A call doesn't panic, unless your lookup does or memory runs out. You can call the package from a
+  file that says `must not panic`. `stet add` checks this proof, so it may take half a minute.
+- Every matrix has a row and a column for each facies, and zeros on its diagonal.
 - Without the option, each cell counts exactly the places where a recovered bed of one facies lies
   directly on a bed of the other, in one well. So no transition spans missing core, and the total is
   the number of facies changes within recovered stretches.
-- With the option, the total is that same number plus `across_gaps`.
+- With the option, each cell also counts exactly the places where a recovered bed of one facies lies
+  above a bed of the other with only lost core between them, however thick, in one well.
+  `across_gaps` is the number of those places, and the total grows by just that much.
 - Each probability is its count's share of the row, and a row sums to one, within 1e-13 times the
   number of facies. A facies with no transitions out of it has a row of zeros.
-- A call fails exactly when one of the problems above is there.
+- The expected counts are finite and not negative. That they're the right ones is only tested.
+- Each difference is finite, and is the observed count less the expected one. Each difference in
+  probability is that divided by the row's observed total, or zero if the row has no transitions.
+- A call fails exactly when one of the problems above is there. The failure names one that really
+  is there, with its well and its bed, or with the facies that's repeated.
 
 ## What's only tested
-- Which transitions the option adds, against a plain model on generated cores.
-- The expected counts off the diagonal, against iterative proportional fitting, and both kinds of
-  difference.
-- Which problem a failure names, and that a ban stops a program from being built.
-- That a call doesn't panic. Indexes and sums that aren't proved safe are checked at run time.
-  test/large.stet analyzes a million beds of a hundred facies twice, in about a second.
+- The values of the expected counts off the diagonal, which both kinds of difference depend on. They
+  agree with iterative proportional fitting on four facies. On up to twelve, they keep the row and
+  column totals and are a row's factor times a column's. The tests allow an error of about 1e-9 of
+  a value, and go up to a million transitions in a cell. Far larger studies can lose more digits.
+- That the differences in probability lie from -1 to 1, within rounding.
+- The wording of a failure's message.
+- That a ban stops a program from being built, and that no other public function goes round it.
+- Speed. test/large.stet analyzes a million beds of a hundred facies twice, in about a second.

@@ -37,7 +37,8 @@ pub type Analysis {
   pub readonly probabilities: List<List<F64>>,
   // Observed less expected, so it's positive where a transition is more common than chance.
   pub readonly differences: List<List<F64>>,
-  // The same in probabilities, from -1 to 1, which some authors call the difference matrix.
+  // The same in probabilities, which some authors call the difference matrix. It's from -1 to 1,
+  // within rounding.
   pub readonly probability_differences: List<List<F64>>,
   // The number of transitions in observed.
   pub readonly total: Int,
@@ -52,8 +53,9 @@ pub type Analysis {
   claim @probabilities.size == @observed.size and every from, counts in @observed {
     probability.are_probabilities(@probabilities[from], counts)
   }
-  claim is_difference_matrix(@differences, @facies.size)
-  claim is_difference_matrix(@probability_differences, @facies.size)
+  claim has_zero_diagonal(@probabilities, @facies.size)
+  claim has_zero_diagonal(@differences, @facies.size)
+  claim has_zero_diagonal(@probability_differences, @facies.size)
   claim every from, counts in @observed {
     chance.are_differences(@differences[from], counts, @expected[from])
   }
@@ -67,7 +69,7 @@ spec fn is_hollow<T: Exact>(matrix: [List<T>], size: Int, zero: T) -> Bool {
 }
 
 // The same for floats that are worked out, whose zeros may have either sign.
-spec fn is_difference_matrix(matrix: [List<F64>], size: Int) -> Bool {
+spec fn has_zero_diagonal(matrix: [List<F64>], size: Int) -> Bool {
   matrix.size == size and every at, row in matrix { row.size == size and row[at] == 0.0 }
 }
 

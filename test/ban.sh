@@ -3,10 +3,26 @@
 # Nor can an importer pass a lookup that changes anything.
 set -e
 
-# A new public function could bridge gaps without being marked, so one has to be added here too.
+# Anything public could bridge gaps without being marked, even a constant that stores a function.
+# So this lists every public name, and a new one has to be added here too.
 test "$(grep -l '^pub module' ./*.stet)" = ./facies.stet
-test "$(stet doc facies.stet --quiet | grep -o '^pub .*fn [A-Za-z_.]*')" = "pub fn analyze
-pub restricted fn analyze_across_gaps"
+test "$(stet doc facies.stet --quiet | grep -Eo '^(pub|export) ([a-z]+ )+[A-Za-z0-9_.]+')" = "\
+pub type Depth
+pub type Bed
+pub type Well
+pub type Meaning
+pub type BadLog
+pub type Reason
+pub data RepeatedFacies
+pub type Analysis
+pub fn analyze
+pub restricted fn analyze_across_gaps
+pub type Depth
+pub data Bed
+pub data Well
+pub type Meaning
+pub data BadLog
+pub type Reason"
 
 package=$PWD
 importer=$(mktemp -d)

@@ -106,6 +106,16 @@ test "rows and columns keep their totals when two large facies nearly tie" {
   }
 }
 
+// The wrong hub would give counts that look right, since smaller_root clamps what has no root.
+test "rows and columns keep their totals when two lopsided facies are rivals for the hub" {
+  for back in 10..800 by 20 {
+    for pick in 0..256 {
+      few = List.filled_by(4, at => (pick >> (2 * at)) & 3)
+      expect_same_totals([[0, few[0], few[1]], [few[2], 0, 800], [few[3], back, 0]])
+    }
+  }
+}
+
 type SchemeSize = Int where 4 <= it <= 12
 
 // Only one matrix has both the observed totals and a factor for each row and for each column.
@@ -125,6 +135,41 @@ test "a larger study's fit keeps the totals, and favors no pair of facies" (
       from_a = others.sum(to => fit[a][to])
       from_b = others.sum(to => fit[b][to])
       for to in others { expect is_near(fit[a][to] * from_b, fit[b][to] * from_a) }
+    }
+  }
+}
+
+type LargeSchemeSize = Int where 3 <= it <= 60
+type Digits = Int where 1 <= it <= 5
+
+// Any counts that have the totals of a matrix of products have that matrix as their exact fit.
+test "the fit's error stays in proportion to the study, for many facies and huge counts" (
+  size: LargeSchemeSize,
+  digits: Digits,
+  seed: u64,
+) {
+  var rng = random.new(seed)
+  factors = List.filled_by(2 * size, _ => rng.below(10.pow(1 + rng.below(digits))))
+  products = List.filled_by(size, i => List.filled_by(size, j => {
+    if i == j { 0 } else { factors[i] * factors[size + j] }
+  }))
+
+  // Turning a cycle of three facies round changes no total.
+  var observed = copy products
+  for first in 0..size - 2 {
+    cycle = [(first, first + 1), (first + 1, first + 2), (first + 2, first)]
+    turned = cycle.map(((from, to)) => observed[from][to]).min() else panic("it has three steps")
+    for (from, to) in cycle {
+      observed[from][to] -= turned
+      observed[to][from] += turned
+    }
+  }
+
+  allowed = 1e-15 * F64(observed.sum(row => row.sum()))
+  for i, row in expected_counts(observed) {
+    for j, cell in row {
+      exact = F64(products[i][j])
+      expect (cell - exact).abs() <= allowed * exact
     }
   }
 }

@@ -1,5 +1,6 @@
 // Compares the package with a plain model, which is written from SPEC.md and knows no depths.
 import random
+import ./chance
 import ./facies { Analysis, Bed, Depth, Well }
 import ./fixtures { bed, lookup, scheme }
 
@@ -60,6 +61,9 @@ fn is_near(a: F64, b: F64) -> Bool { (a - b).abs() <= 1e-9 }
 
 fn expect_consistent(analysis: Analysis) {
   expect analysis.total == analysis.observed.sum(row => row.sum())
+
+  // chance.tests checks the fit itself.
+  expect analysis.expected == chance.expected_counts(analysis.observed)
   for from, row in analysis.observed {
     expect row[from] == 0 and analysis.expected[from][from] == 0.0
     outgoing = F64(row.sum())

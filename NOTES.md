@@ -9,7 +9,11 @@
   package returns both.
 - **How does a log show lost core?** The package takes both ways: depths that no bed covers, and a
   bed whose code the lookup calls lost core. There's no tolerance, so the thinnest gap breaks the
-  chain.
+  chain. A log that's written as 10.00 to 10.99, then 11.00 to 11.99, gives no transitions and no
+  failure. The alternative is a tolerance that the caller chooses.
+- **Should a difference that's only rounding be reported as zero?** It isn't now. The counts
+  `[[0, 0, 0], [1, 0, 0], [3, 2, 0]]` are exactly what chance gives, but two of their differences are
+  about 1e-16 above zero. Zeroing those needs a cutoff, which SPEC.md doesn't give.
 
 ## Rules that must always hold
 1. No facies follows itself: the diagonal of the observed and of the expected counts is zero.

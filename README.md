@@ -59,6 +59,10 @@ Each matrix is indexed as `[from][to]`, where `from` is the facies below.
 | `total` | The number of transitions counted |
 | `across_gaps` | How many of those span lost core |
 
+The expected counts are fitted in floats, so a difference that should be zero can come out as 2e-16,
+or print as -0.00. To pick out the transitions that beat chance, compare with a threshold, such as
+0.01, and not with zero.
+
 ## Counting across lost core
 `facies.analyze_across_gaps` takes the same arguments, and treats the beds on either side of a gap as
 if they touched. Those transitions were never seen, so it's a marked option. To ban it, put this in
@@ -91,9 +95,11 @@ These are proved for any lookup that always answers the same for one code.
 ## What's only tested
 - The values of the expected counts off the diagonal, which both kinds of difference depend on. They
   agree with iterative proportional fitting on four facies. On up to twelve, they keep the row and
-  column totals and are a row's factor times a column's. The tests allow an error of about 1e-9 of
-  a value, and go up to a million transitions in a cell. Far larger studies can lose more digits.
+  column totals and are a row's factor times a column's. Those tests allow an error of about 1e-9 of
+  a value, and go up to a million transitions in a cell. The error grows with the study. Against
+  exact answers, on up to sixty facies and billions of transitions, it's within 1e-15 of a value
+  times the number of transitions.
 - That the differences in probability lie from -1 to 1, within rounding.
 - The wording of a failure's message.
-- That a ban stops a program from being built, and that no other public function goes round it.
+- That a ban stops a program from being built, and that nothing else that's public goes round it.
 - Speed. test/large.stet analyzes a million beds of a hundred facies twice, in about a second.

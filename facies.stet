@@ -36,6 +36,8 @@ pub type Analysis {
   // How likely each facies is to come next. A facies that nothing follows has a row of zeros.
   pub readonly probabilities: List<List<F64>>,
   // Observed less expected, so it's positive where a transition is more common than chance.
+  // Rounding can leave a zero slightly to either side, so compare it with a threshold, and not with
+  // zero.
   pub readonly differences: List<List<F64>>,
   // The same in probabilities, which some authors call the difference matrix. It's from -1 to 1,
   // within rounding.

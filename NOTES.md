@@ -1,19 +1,10 @@
 # Notes
 
 ## Open questions
-- **Which model is "chance"?** SPEC.md doesn't say. The package uses quasi-independence (Powers and
-  Easterling, 1982), whose expected counts have no diagonal and keep both the row totals and the
-  column totals. The older formula of Gingerich (1969) keeps only the row totals, so a study that
-  used it will get other numbers here.
-- **Is the difference from chance in counts or in probabilities?** The literature has both, so the
-  package returns both.
-- **How does a log show lost core?** The package takes both ways: depths that no bed covers, and a
-  bed whose code the lookup calls lost core. There's no tolerance, so the thinnest gap breaks the
-  chain. A log that's written as 10.00 to 10.99, then 11.00 to 11.99, gives no transitions and no
-  failure. The alternative is a tolerance that the caller chooses.
-- **Should a difference that's only rounding be reported as zero?** It isn't now. The counts
-  `[[0, 0, 0], [1, 0, 0], [3, 2, 0]]` are exactly what chance gives, but two of their differences are
-  about 1e-16 above zero. Zeroing those needs a cutoff, which SPEC.md doesn't give.
+- **Should a probability that equals the level, but for rounding, count as at the level?** The level
+  is compared with the p-value or tail probability that's reported, with no tolerance. So a tail
+  probability of exactly 1/16 may fall on either side of a level of 0.0625. The alternative is a
+  tolerance, like the one that keeps an expected count of 5 from being small.
 
 ## Rules that must always hold
 1. No facies follows itself: the diagonal of the observed and of the expected counts is zero.
@@ -31,8 +22,15 @@
 7. No result is infinite or NaN, and no expected count is negative. Each difference is observed less
    expected.
 8. No log or scheme can make a call panic.
+9. A transition is preferred only if the verdict is ordered and it was observed more often than
+   expected, never merely by rounding.
+10. A typical succession takes only preferred transitions, and lists no facies twice.
+11. No test for order panics or gives an infinity or NaN, and every p-value and tail probability lies
+    from 0 to 1.
 
 ## Other rules
+- There's no tolerance for gaps. A log that's written as 10.00 to 10.99, then 11.00 to 11.99, gives
+  no transitions and no failure.
 - With the option, one facies on both sides of a gap is merged, and adds nothing to `across_gaps`.
   Lost intervals that follow one another are a single gap.
 - Each `Well` is its own chain, even if two have the same name.
@@ -41,3 +39,6 @@
 - If every transition has the same facies at one end, as it must with two facies, the totals allow
   only one matrix. The expected counts are then the observed ones, and every difference is zero.
 - Only the first problem that's found is reported.
+- An untestable study still reports its possible cells, its small cells and its transitions across
+  lost core. A bad level is refused even then.
+- A probability that's too small for a float, below about 1e-323, is reported as 0.

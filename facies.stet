@@ -1,16 +1,18 @@
-// Builds embedded Markov transition matrices from logged facies successions.
+// Builds embedded Markov transition matrices from logged facies successions, and tests them for
+// order.
 
 pub module
 
 // This covers the modules below too, but not the caller's lookup.
 must not panic
 
-part proofs/facies
+part order, proofs/facies
 
 import ./chain
 import ./chance
 import ./logs { Region }
 import ./probability
+import ./tails
 
 pub type Depth = logs.Depth
 pub type Bed = logs.Bed

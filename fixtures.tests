@@ -1,4 +1,5 @@
 // A small study that the other tests share.
+import ./facies { Analysis }
 import ./logs { Bed, Depth, Meaning, Well }
 
 pub const scheme: List<Text> = ["sand", "silt", "mud", "coal"]
@@ -30,3 +31,28 @@ pub fn stacked(codes: Str) -> Well {
 
   well(beds)
 }
+
+// Analyzes a two-bed well for each transition of a matrix. The scheme is A, B, C and so on.
+pub fn analysis_with(counts: [List<Int>]) -> Analysis {
+  names = List.filled_by(counts.size, at => "{Char(u8('A' + at))}")
+  var wells = List<Well>()
+  for from, row in counts {
+    for to, count in row { wells.grow_by(count, stacked(names[from] + names[to])) }
+  }
+
+  facies.analyze(wells, names, code => :facies(code))
+}
+
+// The counts of some studies, whose figures the owner gave.
+pub const clear_cycle: List<List<Int>> = [[0, 9, 1], [1, 0, 9], [9, 1, 0]]
+pub const unused_facies: List<List<Int>> = [[0, 9, 1, 0], [1, 0, 9, 0], [9, 1, 0, 0], [0, 0, 0, 0]]
+
+pub const branching: List<List<Int>> = [
+  [0, 10, 10, 0, 0],
+  [0, 0, 0, 12, 0],
+  [0, 0, 0, 0, 10],
+  [9, 0, 0, 0, 3],
+  [0, 0, 0, 0, 0],
+]
+
+pub const late_cycle: List<List<Int>> = [[0, 14, 2, 2], [1, 0, 12, 2], [2, 1, 0, 15], [3, 16, 1, 0]]

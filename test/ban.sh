@@ -17,6 +17,10 @@ pub data RepeatedFacies
 pub type Analysis
 pub fn analyze
 pub restricted fn analyze_across_gaps
+pub data BadLevel
+pub type Verdict
+pub type OrderTest
+pub fn test_order
 pub type Depth
 pub data Bed
 pub data Well

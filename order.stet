@@ -1,0 +1,88 @@
+// Tests whether an analysis shows more order than chance would give.
+
+part of facies
+
+// An expected count below this is small. It's just under 5, so that rounding can't make a 5 small.
+const small_count = 4.999999
+
+// The significance level isn't above 0 and below 0.5.
+pub data BadLevel { level: F64 }
+
+BadLevel is Shown {
+  fn text(self) -> Text {
+    "the significance level is {@level}, but must be above 0 and below 0.5"
+  }
+}
+
+// A study is untestable if its totals allow only one matrix.
+pub type Verdict = ordered | not_shown | untestable
+
+// Each matrix is indexed as [from][to], like an analysis's. A cell is possible if its expected
+// count is above zero.
+pub type OrderTest {
+  // The scheme, which gives the order of the rows and of the columns.
+  pub readonly facies: List<Text>,
+  pub readonly level: F64,
+  pub readonly verdict: Verdict,
+  // Observed less expected, over the square root of expected. It's 0 if a cell isn't possible.
+  pub readonly residuals: List<List<F64>>,
+  pub readonly chi_square: F64,
+  pub readonly degrees_of_freedom: Int,
+  pub readonly p_value: F64,
+  pub readonly possible_cells: Int,
+  // How many of those are expected fewer than 5 times. If many are, the p-value is rough.
+  pub readonly small_cells: Int,
+  // How many of the tested transitions span lost core.
+  pub readonly across_gaps: Int,
+}
+
+// Tests the observed counts against chance, by chi-square. The verdict is ordered if the p-value is
+// at or below the significance level.
+pub fn test_order(analysis: Analysis, level: F64) -> OrderTest fails BadLevel {
+  if not (0.0 < level < 0.5) { fail BadLevel { level } }
+
+  size = analysis.facies.size
+  possible = analysis.expected.flat_map(row => row.filter(count => count > 0.0))
+  degrees_of_freedom = freedom_of(analysis, possible.size)
+  is_testable = degrees_of_freedom > 0
+  residuals = List.filled_by(size, from => List.filled_by(size, to => {
+    expected = analysis.expected[from][to]
+    if is_testable and expected > 0.0 {
+      analysis.differences[from][to] / expected.sqrt()
+    } else {
+      0.0
+    }
+  }))
+
+  chi_square = residuals.sum(row => row.sum(residual => residual * residual))
+  p_value = if is_testable { tails.chi_square(chi_square, degrees_of_freedom) } else { 1.0 }
+  verdict: Verdict = if not is_testable {
+    :untestable
+  } else if p_value <= level {
+    :ordered
+  } else {
+    :not_shown
+  }
+
+  OrderTest {
+    facies: analysis.facies,
+    level,
+    verdict,
+    residuals,
+    chi_square,
+    degrees_of_freedom,
+    p_value,
+    possible_cells: possible.size,
+    small_cells: possible.count(count => count < small_count),
+    across_gaps: analysis.across_gaps,
+  }
+}
+
+// Returns the degrees of freedom, which are 0 if the totals allow only one matrix.
+fn freedom_of(analysis: Analysis, possible_cells: Size) -> Int {
+  if analysis.total == 0 { return 0 }
+  observed = analysis.observed
+  rows = observed.count(row => row.any(count => count > 0))
+  columns = List.filled_by(observed.size, to => to).count(to => observed.any(row => row[to] > 0))
+  max(possible_cells - rows - columns + 1, 0)
+}

@@ -1,0 +1,108 @@
+import ./facies { Analysis, BadLevel, OrderTest }
+import ./fixtures { analysis_with, branching, clear_cycle, late_cycle, stacked, unused_facies }
+
+fn tested(counts: [List<Int>], level: F64) -> OrderTest {
+  facies.test_order(analysis_with(counts), level)
+}
+
+fn rounded(matrix: [List<F64>], places: u8) -> List<Text> {
+  matrix.map(row => row.map(cell => cell.to_fixed(places)).join(" "))
+}
+
+test "a clear cycle is ordered" {
+  order = tested(clear_cycle, 0.05)
+  expect order.facies == ["A", "B", "C"] and order.level == 0.05
+  expect order.possible_cells == 6 and order.small_cells == 0
+  expect rounded(order.residuals, 5)
+    == ["0.00000 1.78885 -1.78885", "-1.78885 0.00000 1.78885", "1.78885 -1.78885 0.00000"]
+  expect order.chi_square.is_near(19.2, 1e-12) and order.degrees_of_freedom == 1
+  expect order.p_value.is_near(1.17713e-5, 5e-11) and order.verdict is :ordered
+}
+
+test "a p-value that's at the level is ordered, and one just above it isn't" {
+  p_value = tested(clear_cycle, 0.05).p_value
+  expect tested(clear_cycle, p_value).verdict is :ordered
+  expect tested(clear_cycle, p_value.nextafter(0.0)).verdict is :not_shown
+}
+
+test "a facies that never occurs changes nothing" {
+  plain = tested(clear_cycle, 0.05)
+  order = tested(unused_facies, 0.05)
+  expect order.chi_square == plain.chi_square and order.p_value == plain.p_value
+  expect order.degrees_of_freedom == 1 and order.possible_cells == 6 and order.small_cells == 0
+  expect order.residuals == plain.residuals.map(row => row + [0.0]) + [List.filled(4, 0.0)]
+}
+
+test "one striking cell in noise doesn't show order" {
+  order = tested(
+    [[0, 6, 1, 1, 1], [1, 0, 2, 2, 2], [2, 1, 0, 2, 2], [2, 1, 2, 0, 2], [2, 1, 2, 2, 0]],
+    0.05,
+  )
+
+  expect order.chi_square.to_fixed(4) == "8.5900" and order.degrees_of_freedom == 11
+  expect order.p_value.to_fixed(5) == "0.65968" and order.verdict is :not_shown
+  expect order.possible_cells == 20 and order.small_cells == 20
+}
+
+test "a study may have a branch, a tie and a facies that nothing follows" {
+  order = tested(branching, 0.05)
+  expect order.possible_cells == 16 and order.small_cells == 15
+  expect order.chi_square.to_fixed(3) == "101.863" and order.degrees_of_freedom == 8
+  expect order.p_value.is_near(1.7758e-18, 5e-23)
+}
+
+test "a cycle may leave out a facies" {
+  order = tested(late_cycle, 0.1)
+  expect order.chi_square.to_fixed(3) == "44.551" and order.degrees_of_freedom == 5
+}
+
+// Each comes with its numbers of possible and of small cells.
+fn each_untestable() -> (Analysis, Int, Int) {
+  (counts, possible, small) = each<(List<List<Int>>, Int, Int)>(
+    ([[0, 0, 0], [1, 0, 0], [3, 2, 0]], 3, 3),
+    ([[0, 5, 3], [5, 0, 0], [3, 0, 0]], 4, 2),
+    ([[0, 7], [6, 0]], 2, 0),
+    ([[0, 0, 0], [0, 0, 0], [0, 0, 0]], 0, 0),
+    ([], 0, 0),
+  )
+
+  (analysis_with(counts), possible, small)
+}
+
+test "totals that allow only one matrix are untestable" {
+  (analysis, possible, small) = each_untestable()
+  size = analysis.facies.size
+  order = facies.test_order(analysis, 0.49)
+  expect order.verdict is :untestable
+  expect order.chi_square.bits() == 0 and order.degrees_of_freedom == 0 and order.p_value == 1.0
+  expect order.residuals == List.filled(size, List.filled(size, 0.0))
+  expect order.possible_cells == possible and order.small_cells == small
+}
+
+test "a level that isn't above 0 and below 0.5 is refused, even with nothing to test" {
+  analysis = if each(false, true) { each_untestable().0 } else { analysis_with(clear_cycle) }
+  for level in [0.0, -0.0, -0.05, 0.5, 0.95, 5.0, F64.nan(), F64.infinity()] {
+    expect facies.test_order(analysis, level) fails BadLevel { .. }
+  }
+
+  expect "{BadLevel { level: 0.95 }}"
+    == "the significance level is 0.95, but must be above 0 and below 0.5"
+}
+
+test "a test says how many of its transitions span lost core" {
+  wells = [stacked("SZM-".repeat(6))]
+  broken = facies.test_order(facies.analyze(wells, ["sand", "silt", "mud"], fixtures.lookup), 0.05)
+  expect broken.verdict is :untestable and broken.possible_cells == 2 and broken.across_gaps == 0
+
+  analysis = facies.analyze_across_gaps(wells, ["sand", "silt", "mud"], fixtures.lookup)
+  bridged = facies.test_order(analysis, 0.05)
+  expect bridged.chi_square.to_fixed(3) == "17.011" and bridged.degrees_of_freedom == 1
+  expect bridged.verdict is :ordered and bridged.across_gaps == 5
+}
+
+test "a large study that's close to chance can still be ordered" {
+  analysis = analysis_with([[0, 150_400, 149_600], [149_600, 0, 150_400], [150_400, 149_600, 0]])
+  order = facies.test_order(analysis, 0.05)
+  expect order.chi_square.is_near(6.4, 1e-9) and order.degrees_of_freedom == 1
+  expect order.p_value.to_fixed(6) == "0.011412" and order.verdict is :ordered
+}

@@ -5,6 +5,11 @@ part of facies
 // An expected count below this is small. It's just under 5, so that rounding can't make a 5 small.
 const small_count = 4.999999
 
+// A preferred transition beats its expected count by more than this, so rounding can't be why. That
+// rules out no tail probability below a half. A binomial's median is within ln 2 of its mean
+// (Hamza, 1995), so a count with such a tail is more than 0.3 above the mean.
+const least_excess = 0.25
+
 // The significance level isn't above 0 and below 0.5.
 pub data BadLevel { level: F64 }
 
@@ -16,6 +21,9 @@ BadLevel is Shown {
 
 // A study is untestable if its totals allow only one matrix.
 pub type Verdict = ordered | not_shown | untestable
+
+// A transition that was observed significantly more often than expected.
+pub data Preferred { lower: Text, upper: Text, observed: Int, expected: F64, tail_probability: F64 }
 
 // Each matrix is indexed as [from][to], like an analysis's. A cell is possible if its expected
 // count is above zero.
@@ -29,6 +37,12 @@ pub type OrderTest {
   pub readonly chi_square: F64,
   pub readonly degrees_of_freedom: Int,
   pub readonly p_value: F64,
+  // How likely each cell's count, or a larger one, is by chance (Harper, 1984). It's 1 if a cell
+  // isn't possible.
+  pub readonly tail_probabilities: List<List<F64>>,
+  // If the verdict is ordered, the cells whose tail probability is at or below the level. The most
+  // often observed comes first, and ties are in the scheme's order, by lower and then upper facies.
+  pub readonly preferred: List<Preferred>,
   pub readonly possible_cells: Int,
   // How many of those are expected fewer than 5 times. If many are, the p-value is rough.
   pub readonly small_cells: Int,
@@ -64,6 +78,14 @@ pub fn test_order(analysis: Analysis, level: F64) -> OrderTest fails BadLevel {
     :not_shown
   }
 
+  tail_probabilities = List.filled_by(size, from => {
+    if is_testable {
+      row_tails(analysis.observed[from], analysis.expected[from])
+    } else {
+      List.filled(size, 1.0)
+    }
+  })
+
   OrderTest {
     facies: analysis.facies,
     level,
@@ -72,6 +94,12 @@ pub fn test_order(analysis: Analysis, level: F64) -> OrderTest fails BadLevel {
     chi_square,
     degrees_of_freedom,
     p_value,
+    tail_probabilities,
+    preferred: if verdict is :ordered {
+      preferred_in(analysis, tail_probabilities, level)
+    } else {
+      []
+    },
     possible_cells: possible.size,
     small_cells: possible.count(count => count < small_count),
     across_gaps: analysis.across_gaps,
@@ -85,4 +113,40 @@ fn freedom_of(analysis: Analysis, possible_cells: Size) -> Int {
   rows = observed.count(row => row.any(count => count > 0))
   columns = List.filled_by(observed.size, to => to).count(to => observed.any(row => row[to] > 0))
   max(possible_cells - rows - columns + 1, 0)
+}
+
+fn row_tails(observed: [Int], expected: [F64]) -> List<F64> {
+  trials = observed.sum()
+
+  // The expected counts add up to the trials, but for the fit's rounding. Dividing by their own sum
+  // cancels that where one cell has nearly all of the row, and a million trials would magnify it.
+  whole = expected.sum()
+  List.filled_by(observed.size, to => {
+    if expected[to] > 0.0 {
+      tails.binomial(observed[to], trials, expected[to] / whole)
+    } else {
+      1.0
+    }
+  })
+}
+
+fn preferred_in(
+  analysis: Analysis,
+  tail_probabilities: [List<F64>],
+  level: F64,
+) -> List<Preferred> {
+  var found = List<Preferred>()
+  for from, lower in analysis.facies {
+    for to, upper in analysis.facies {
+      observed = analysis.observed[from][to]
+      expected = analysis.expected[from][to]
+      tail_probability = tail_probabilities[from][to]
+      if tail_probability <= level and F64(observed) - expected > least_excess {
+        found.push(Preferred { lower, upper, observed, expected, tail_probability })
+      }
+    }
+  }
+
+  // The sort is stable, so ties stay in the scheme's order.
+  found.sorted_by(step => -step.observed)
 }

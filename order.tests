@@ -9,6 +9,9 @@ fn rounded(matrix: [List<F64>], places: u8) -> List<Text> {
   matrix.map(row => row.map(cell => cell.to_fixed(places)).join(" "))
 }
 
+// Each preferred transition, as its lower facies and then its upper one.
+fn arrows(order: OrderTest) -> List<Text> { order.preferred.map(step => step.lower + step.upper) }
+
 test "a clear cycle is ordered" {
   order = tested(clear_cycle, 0.05)
   expect order.facies == ["A", "B", "C"] and order.level == 0.05
@@ -17,6 +20,23 @@ test "a clear cycle is ordered" {
     == ["0.00000 1.78885 -1.78885", "-1.78885 0.00000 1.78885", "1.78885 -1.78885 0.00000"]
   expect order.chi_square.is_near(19.2, 1e-12) and order.degrees_of_freedom == 1
   expect order.p_value.is_near(1.17713e-5, 5e-11) and order.verdict is :ordered
+  expect rounded(order.tail_probabilities.map(row => row.map(tail => tail * 1024.0)), 6) == [
+    "1024.000000 11.000000 1023.000000",
+    "1023.000000 1024.000000 11.000000",
+    "11.000000 1023.000000 1024.000000",
+  ]
+  expect arrows(order) == ["AB", "BC", "CA"]
+}
+
+test "a study can be ordered with nothing preferred" {
+  order = tested(clear_cycle, 0.01)
+  expect order.verdict is :ordered and order.preferred.is_empty()
+}
+
+test "a tail probability that's at the level is preferred, and one just above it isn't" {
+  tail = tested(branching, 0.05).tail_probabilities[0][1]
+  expect arrows(tested(branching, tail)).has("AB")
+  expect not arrows(tested(branching, tail.nextafter(0.0))).has("AB")
 }
 
 test "a p-value that's at the level is ordered, and one just above it isn't" {
@@ -31,6 +51,9 @@ test "a facies that never occurs changes nothing" {
   expect order.chi_square == plain.chi_square and order.p_value == plain.p_value
   expect order.degrees_of_freedom == 1 and order.possible_cells == 6 and order.small_cells == 0
   expect order.residuals == plain.residuals.map(row => row + [0.0]) + [List.filled(4, 0.0)]
+  expect order.tail_probabilities
+    == plain.tail_probabilities.map(row => row + [1.0]) + [List.filled(4, 1.0)]
+  expect order.preferred == plain.preferred
 }
 
 test "one striking cell in noise doesn't show order" {
@@ -42,6 +65,7 @@ test "one striking cell in noise doesn't show order" {
   expect order.chi_square.to_fixed(4) == "8.5900" and order.degrees_of_freedom == 11
   expect order.p_value.to_fixed(5) == "0.65968" and order.verdict is :not_shown
   expect order.possible_cells == 20 and order.small_cells == 20
+  expect order.tail_probabilities[0][1].to_fixed(5) == "0.02687" and order.preferred.is_empty()
 }
 
 test "a study may have a branch, a tie and a facies that nothing follows" {
@@ -49,11 +73,18 @@ test "a study may have a branch, a tie and a facies that nothing follows" {
   expect order.possible_cells == 16 and order.small_cells == 15
   expect order.chi_square.to_fixed(3) == "101.863" and order.degrees_of_freedom == 8
   expect order.p_value.is_near(1.7758e-18, 5e-23)
+  expect arrows(order) == ["BD", "AB", "AC", "CE", "DA"]
+  expect order.preferred[1..3].map(
+    step => "{step.observed} {step.expected.to_fixed(4)} {step.tail_probability.to_fixed(6)}"
+  ) == ["10 4.7750 0.009936", "10 4.5526 0.006985"]
 }
 
 test "a cycle may leave out a facies" {
   order = tested(late_cycle, 0.1)
   expect order.chi_square.to_fixed(3) == "44.551" and order.degrees_of_freedom == 5
+  expect arrows(order) == ["DB", "CD", "AB", "BC"]
+  expect order.preferred[0].tail_probability.to_fixed(5) == "0.06510"
+  expect arrows(tested(late_cycle, 0.05)) == ["CD", "AB", "BC"]
 }
 
 // Each comes with its numbers of possible and of small cells.
@@ -76,6 +107,8 @@ test "totals that allow only one matrix are untestable" {
   expect order.verdict is :untestable
   expect order.chi_square.bits() == 0 and order.degrees_of_freedom == 0 and order.p_value == 1.0
   expect order.residuals == List.filled(size, List.filled(size, 0.0))
+  expect order.tail_probabilities == List.filled(size, List.filled(size, 1.0))
+  expect order.preferred.is_empty()
   expect order.possible_cells == possible and order.small_cells == small
 }
 
@@ -105,4 +138,12 @@ test "a large study that's close to chance can still be ordered" {
   order = facies.test_order(analysis, 0.05)
   expect order.chi_square.is_near(6.4, 1e-9) and order.degrees_of_freedom == 1
   expect order.p_value.to_fixed(6) == "0.011412" and order.verdict is :ordered
+  expect order.tail_probabilities[0][1].to_fixed(6) == "0.072314" and order.preferred.is_empty()
+  expect arrows(facies.test_order(analysis, 0.1)) == ["AB", "BC", "CA"]
+}
+
+// The figures come from a fit and tails that were worked out to 60 digits, by mpmath.
+test "a million trials don't magnify the fit's rounding where two facies mostly alternate" {
+  tails = tested([[0, 462_942, 0], [537_054, 0, 2], [2, 0, 0]], 0.05).tail_probabilities
+  expect tails[0][1].is_near(0.38178683026, 1e-8) and tails[1][0].is_near(0.91274805612, 1e-8)
 }

@@ -19,6 +19,7 @@ pub fn analyze
 pub restricted fn analyze_across_gaps
 pub data BadLevel
 pub type Verdict
+pub data Preferred
 pub type OrderTest
 pub fn test_order
 pub type Depth

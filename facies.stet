@@ -6,7 +6,7 @@ pub module
 // This covers the modules below too, but not the caller's lookup.
 must not panic
 
-part order, proofs/facies
+part order, succession, proofs/facies
 
 import ./chain
 import ./chance

@@ -22,6 +22,9 @@ pub type Verdict
 pub data Preferred
 pub type OrderTest
 pub fn test_order
+pub data UnknownFacies
+pub data Succession
+pub fn typical_succession
 pub type Depth
 pub data Bed
 pub data Well

@@ -89,3 +89,27 @@ test "a cycle stands out from chance, in counts and in probabilities" {
   expect analysis.differences[3] == [0.0, 0.0, 0.0, 0.0]
   expect analysis.probability_differences[3] == [0.0, 0.0, 0.0, 0.0]
 }
+
+// Skips the logs, so that a study can be of any size. It has just what the test for order reads.
+fn analysis_by_counts(observed: [List<Int>]) -> Analysis {
+  expected = chance.expected_counts(observed)
+  Analysis {
+    ..analysis_of([]),
+    observed,
+    expected,
+    differences: List.filled_by(4, from => chance.row_differences(observed[from], expected[from])),
+    total: observed.sum(row => row.sum()),
+  }
+}
+
+test "a test for order has no infinity or NaN, however lopsided the study" (picks: [u8; 12]) {
+  sizes = [0, 0, 0, 1, 1, 2, 1_000_000, 1_000_000_000]
+  observed = List.filled_by(4, from => List.filled_by(4, to => {
+    if from == to { 0 } else { sizes[picks[3 * from + to - Int(to > from)] % 8] }
+  }))
+
+  order = test_order(analysis_by_counts(observed), 0.05)
+  expect order.chi_square.is_finite() and 0.0 <= order.p_value <= 1.0
+  expect order.residuals.all(row => row.all(residual => residual.is_finite()))
+  expect order.tail_probabilities.all(row => row.all(tail => 0.0 <= tail <= 1.0))
+}

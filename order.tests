@@ -147,3 +147,18 @@ test "a million trials don't magnify the fit's rounding where two facies mostly 
   tails = tested([[0, 462_942, 0], [537_054, 0, 2], [2, 0, 0]], 0.05).tail_probabilities
   expect tails[0][1].is_near(0.38178683026, 1e-8) and tails[1][0].is_near(0.91274805612, 1e-8)
 }
+
+// The cycle makes the study ordered. D's row and column are just what chance gives.
+test "a transition that's exactly at chance in an ordered study is never preferred" {
+  for times in 1..=12 {
+    cycle = 4 * times
+    counts: List<List<Int>> = [
+      [0, cycle, 0, times],
+      [0, 0, cycle, times],
+      [cycle, 0, 0, times],
+      [times, times, times, 0],
+    ]
+    order = tested(counts, 0.5.nextafter(0.0))
+    expect arrows(order) == ["AB", "BC", "CA"]
+  }
+}

@@ -1,6 +1,6 @@
 // Analyzes two cores through a river's deposits. In a project of your own, import the package by
 // the name that you added it under, as in "import lab/facies".
-import facies { Bed, Meaning, Well }
+import facies { Bed, Meaning, OrderTest, Well }
 import unicode
 
 const scheme: List<Text> = ["gravel", "sand", "mud", "coal"]
@@ -55,6 +55,31 @@ fn print_matrix(title: Str, matrix: [List<F64>], places: u8) {
   Console.print(unicode.format_table(rows, [:left] + scheme.map(_ => unicode.Align.right)))
 }
 
+fn print_order(order: OrderTest) {
+  verdict = match order.verdict {
+    :ordered => "ordered"
+    :not_shown => "not shown to be ordered"
+    :untestable => "untestable"
+  }
+
+  Console.print("At a level of {order.level}, the succession is {verdict}.")
+  Console.print(
+    "Chi-square is {order.chi_square.to_fixed(2)} on {order.degrees_of_freedom} degrees of freedom, and p is {order.p_value.to_fixed(4)}."
+  )
+  Console.print(
+    "{order.small_cells} of {order.possible_cells} possible cells are small. If many are, p is rough."
+  )
+  for step in order.preferred {
+    counts = "seen {step.observed}, expected {step.expected.to_fixed(2)}"
+    tail = step.tail_probability.to_fixed(3)
+    Console.print("Preferred: {step.lower} to {step.upper} ({counts}, tail probability {tail})")
+  }
+
+  succession = facies.typical_succession(order, "gravel")
+  ending = if succession.returns_to is some(name) { ", and back to {name}" } else { "" }
+  Console.print("The typical succession is {succession.facies.join(", ")}{ending}.")
+}
+
 fn main() {
   analysis = facies.analyze(wells(), scheme, meaning_of)
   Console.print("Each row is the facies below, and each column is the one above it.\n")
@@ -65,5 +90,7 @@ fn main() {
   Console.print("{analysis.total} transitions were seen in recovered core.")
 
   bridged = facies.analyze_across_gaps(wells(), scheme, meaning_of)
-  Console.print("Counting across lost core would add {bridged.across_gaps}.")
+  Console.print("Counting across lost core would add {bridged.across_gaps}.\n")
+
+  print_order(facies.test_order(analysis, 0.1))
 }

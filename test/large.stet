@@ -1,5 +1,6 @@
-// Runs a million beds of a hundred facies through both analyses, in a shuffled order.
-import facies { Bed, Depth, Meaning, Well }
+// Runs a million beds of a hundred facies through both analyses, in a shuffled order, and
+// through the test for order.
+import facies { Analysis, Bed, Depth, Meaning, OrderTest, Well }
 import random
 
 const facies_count = 100
@@ -21,6 +22,27 @@ fn deep_well(scheme: [Text]) -> Well {
   Well { name: "deep", beds }
 }
 
+// Every cell is near its expected count, which is where a tail probability has the most terms.
+fn random_well(scheme: [Text]) -> Well {
+  var rng = random.new(2)
+  beds = List.filled_by(bed_count, at => Bed {
+    top: Depth(at),
+    base: Depth(at + 1),
+    code: scheme[rng.below(facies_count)],
+  })
+
+  Well { name: "random", beds }
+}
+
+fn timed_test(analysis: Analysis) -> OrderTest {
+  start = Clock.monotonic()
+  order = facies.test_order(analysis, 0.01)
+  taken = Clock.monotonic() - start
+  if taken > 1s { panic("the test for order took {taken}") }
+  if order.degrees_of_freedom != 9701 { panic("{order.degrees_of_freedom} degrees of freedom") }
+  order
+}
+
 fn main() {
   scheme = List.filled_by(facies_count, at => "F{at}")
   wells = [deep_well(scheme)]
@@ -38,4 +60,9 @@ fn main() {
     column = broken.differences.sum(each => each[at])
     if not (column.abs() <= 1e-6) { panic("chance changed the total of column {at}") }
   }
+
+  cycle = facies.typical_succession(timed_test(broken), "F0")
+  if cycle.facies != scheme or cycle.returns_to != "F0" { panic("the succession is {cycle}") }
+  noise = timed_test(facies.analyze([random_well(scheme)], scheme, meaning_of))
+  if noise.verdict is not :not_shown { panic("noise is {noise.verdict}, at {noise.p_value}") }
 }

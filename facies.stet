@@ -54,6 +54,7 @@ pub type Analysis {
     every count in row { count.is_finite() and count >= 0.0 }
   }
   claim @total == @observed.sum(row => row.sum())
+  claim chain.are_counts(@observed)
   claim @probabilities.size == @observed.size and every from, counts in @observed {
     probability.are_probabilities(@probabilities[from], counts)
   }

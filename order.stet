@@ -49,25 +49,38 @@ pub type OrderTest {
   // How many of the tested transitions span lost core.
   pub readonly across_gaps: Int,
 }
+  claim tails.is_in_range(@p_value)
+  claim every row in @tail_probabilities {
+    every tail in row { tails.is_in_range(tail) }
+  }
+  claim @degrees_of_freedom >= 0 and (@verdict is :untestable) == (@degrees_of_freedom == 0)
+  claim (@verdict is :ordered) == (@p_value <= @level)
+  claim is_square(@residuals, @facies.size) and is_square(@tail_probabilities, @facies.size)
+  claim @verdict is :ordered or @preferred.is_empty()
+  // No arrow is drawn for a transition that only rounding puts above chance.
+  claim every step in @preferred { F64(step.observed) - step.expected > 0.25 }
 
 // Tests the observed counts against chance, by chi-square. The verdict is ordered if the p-value is
 // at or below the significance level.
 pub fn test_order(analysis: Analysis, level: F64) -> OrderTest fails BadLevel {
+  claim succeeds == (0.0 < level < 0.5)
+  claim if succeeds {
+    result.facies == analysis.facies
+      and result.level == level
+      and result.across_gaps == analysis.across_gaps
+  }
+
+  claim if succeeds and result.verdict is :ordered {
+    are_preferred(result.preferred, analysis, result.tail_probabilities, level)
+  }
+
   if not (0.0 < level < 0.5) { fail BadLevel { level } }
 
   size = analysis.facies.size
   possible = analysis.expected.flat_map(row => row.filter(count => count > 0.0))
   degrees_of_freedom = freedom_of(analysis, possible.size)
   is_testable = degrees_of_freedom > 0
-  residuals = List.filled_by(size, from => List.filled_by(size, to => {
-    expected = analysis.expected[from][to]
-    if is_testable and expected > 0.0 {
-      analysis.differences[from][to] / expected.sqrt()
-    } else {
-      0.0
-    }
-  }))
-
+  residuals = if is_testable { residuals_of(analysis) } else { all_cells(size, 0.0) }
   chi_square = residuals.sum(row => row.sum(residual => residual * residual))
   p_value = if is_testable { tails.chi_square(chi_square, degrees_of_freedom) } else { 1.0 }
   verdict: Verdict = if not is_testable {
@@ -78,14 +91,7 @@ pub fn test_order(analysis: Analysis, level: F64) -> OrderTest fails BadLevel {
     :not_shown
   }
 
-  tail_probabilities = List.filled_by(size, from => {
-    if is_testable {
-      row_tails(analysis.observed[from], analysis.expected[from])
-    } else {
-      List.filled(size, 1.0)
-    }
-  })
-
+  tail_probabilities = if is_testable { tails_of(analysis) } else { all_cells(size, 1.0) }
   OrderTest {
     facies: analysis.facies,
     level,
@@ -115,7 +121,36 @@ fn freedom_of(analysis: Analysis, possible_cells: Size) -> Int {
   max(possible_cells - rows - columns + 1, 0)
 }
 
+fn all_cells(size: Size, value: F64) -> List<List<F64>> {
+  List.filled(size, List.filled(size, value))
+}
+
+fn residuals_of(analysis: Analysis) -> List<List<F64>> {
+  size = analysis.facies.size
+  List.filled_by(size, from => List.filled_by(size, to => {
+    expected = analysis.expected[from][to]
+    if expected > 0.0 { analysis.differences[from][to] / expected.sqrt() } else { 0.0 }
+  }))
+}
+
+fn tails_of(analysis: Analysis) -> List<List<F64>> {
+  claim is_square(result, analysis.facies.size)
+  claim every row in result {
+    every tail in row { tails.is_in_range(tail) }
+  }
+
+  List.filled_by(
+    analysis.facies.size,
+    from => row_tails(analysis.observed[from], analysis.expected[from]),
+  )
+}
+
 fn row_tails(observed: [Int], expected: [F64]) -> List<F64> {
+  proved require observed.size == expected.size and observed.sum() <= chain.max_total
+  proved require every count in observed { count >= 0 }
+
+  claim result.size == observed.size and every tail in result { tails.is_in_range(tail) }
+
   trials = observed.sum()
 
   // The expected counts add up to the trials, but for the fit's rounding. Dividing by their own sum
@@ -135,9 +170,17 @@ fn preferred_in(
   tail_probabilities: [List<F64>],
   level: F64,
 ) -> List<Preferred> {
+  proved require is_square(tail_probabilities, analysis.facies.size)
+
+  claim are_preferred(result, analysis, tail_probabilities, level)
+
   var found = List<Preferred>()
   for from, lower in analysis.facies {
+    invariant lists_cells_before(from, 0, found, analysis, tail_probabilities, level)
+
     for to, upper in analysis.facies {
+      invariant lists_cells_before(from, to, found, analysis, tail_probabilities, level)
+
       observed = analysis.observed[from][to]
       expected = analysis.expected[from][to]
       tail_probability = tail_probabilities[from][to]
@@ -148,5 +191,71 @@ fn preferred_in(
   }
 
   // The sort is stable, so ties stay in the scheme's order.
-  found.sorted_by(step => -step.observed)
+  found.sort_with((a, b) => a.observed > b.observed)
+  found
+}
+
+// Whether a list has just the cells that beat chance at this level, with the most observed first.
+spec fn are_preferred(
+  steps: [Preferred],
+  analysis: Analysis,
+  tail_probabilities: [List<F64>],
+  level: F64,
+) -> Bool {
+  lists_cells_before(analysis.facies.size, 0, steps, analysis, tail_probabilities, level)
+    and every at in 1..steps.size { steps[at - 1].observed >= steps[at].observed }
+}
+
+// Whether a list has only cells that beat chance, and has all of those that come before this one.
+spec fn lists_cells_before(
+  row: Int,
+  column: Int,
+  steps: [Preferred],
+  analysis: Analysis,
+  tail_probabilities: [List<F64>],
+  level: F64,
+) -> Bool {
+  size = analysis.facies.size
+  is_square(tail_probabilities, size)
+    and (every step in steps {
+      beats_chance(step, level) and any from in 0..size {
+        any to in 0..size {
+          identical(step, cell_at(from, to, analysis, tail_probabilities))
+        }
+      }
+    })
+    and every from in 0..size {
+      every to in 0..size {
+        cell = cell_at(from, to, analysis, tail_probabilities)
+        if (from < row or (from == row and to < column)) and beats_chance(cell, level) {
+          any step in steps { identical(step, cell) }
+        }
+      }
+    }
+}
+
+spec fn cell_at(
+  from: Int,
+  to: Int,
+  analysis: Analysis,
+  tail_probabilities: [List<F64>],
+) -> Preferred {
+  require is_square(tail_probabilities, analysis.facies.size)
+  require 0 <= from < analysis.facies.size, 0 <= to < analysis.facies.size
+
+  Preferred {
+    lower: analysis.facies[from],
+    upper: analysis.facies[to],
+    observed: analysis.observed[from][to],
+    expected: analysis.expected[from][to],
+    tail_probability: tail_probabilities[from][to],
+  }
+}
+
+spec fn beats_chance(step: Preferred, level: F64) -> Bool {
+  step.tail_probability <= level and F64(step.observed) - step.expected > 0.25
+}
+
+spec fn is_square(matrix: [List<F64>], size: Int) -> Bool {
+  matrix.size == size and every row in matrix { row.size == size }
 }

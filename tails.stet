@@ -2,6 +2,8 @@
 //
 // Terms are worked out as logarithms, since their powers and factorials would overflow a float.
 
+import math { pi }
+
 // Returns the probability of at least this many successes, if each trial has this chance of one.
 pub fn binomial(count: Int, trials: Size, chance: F64) -> F64 {
   proved require 0 <= count <= trials
@@ -50,7 +52,7 @@ pub fn chi_square(statistic: F64, degrees_of_freedom: Int) -> F64 {
   (first_power, normal_tails) = if degrees_of_freedom % 2 == 0 {
     (0.0, 0.0)
   } else {
-    (0.5, half.sqrt().erfc())
+    (0.5, erfc(half.sqrt()))
   }
 
   var tail = normal_tails
@@ -60,6 +62,17 @@ pub fn chi_square(statistic: F64, degrees_of_freedom: Int) -> F64 {
   }
 
   without_overshoot(tail)
+}
+
+// One less the error function. F64.erfc would do, but an importer that calls it, even through this
+// package, can't prove `must not panic` of an analysis. test/no_panic.sh shows that.
+fn erfc(number: F64) -> F64 {
+  if number < 3.0 { return 1.0 - number.erf() }
+
+  // Further out, that would cancel. This continued fraction (7.1.14 in the same book) doesn't.
+  var divisor = number
+  for depth in reverse 1..40 { divisor = number + F64(depth) / 2.0 / divisor }
+  (-number * number).exp() / (divisor * pi.sqrt())
 }
 
 fn ln_factorial(number: F64) -> F64 { (number + 1.0).ln_gamma() }

@@ -77,3 +77,10 @@ test "a tail is never NaN, however extreme its figures are" {
     }
   }
 }
+
+test "erfc agrees with the library's, from 0 until it underflows" {
+  for hundredths in 0..=3000 {
+    number = F64(hundredths) / 100.0
+    expect is_close(erfc(number), number.erfc())
+  }
+}

@@ -41,6 +41,7 @@ cp "$package/package.stet" .
 stet add "$package" lab/facies
 
 # Writes a program that prints how many transitions the function $1 finds in a core with one gap.
+# It tests them for order too.
 write_program() {
   cat > src/main.stet <<END
 import lab/facies { Bed, Well }
@@ -48,6 +49,7 @@ import lab/facies { Bed, Well }
 fn main() {
   beds = [Bed { top: 1, base: 2, code: "mud" }, Bed { top: 3, base: 4, code: "sand" }]
   analysis = facies.$1([Well { name: "A-1", beds }], ["sand", "mud"], code => :facies(code))
+  _ = facies.typical_succession(facies.test_order(analysis, 0.05), "sand")
   Console.print("{analysis.total}")
 }
 END

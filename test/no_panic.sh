@@ -1,5 +1,5 @@
 #!/bin/sh
-# An importer isn't warned of any guard, and can call both analyses from code that must not panic.
+# An importer isn't warned of any guard, and can call every function from code that must not panic.
 set -e
 
 package=$PWD
@@ -21,7 +21,8 @@ fn main() {
   wells = [Well { name: "A-1", beds }]
   broken = facies.analyze(wells, ["sand", "mud"], code => :facies(code))
   bridged = facies.analyze_across_gaps(wells, ["sand", "mud"], code => :facies(code))
-  Console.print("{broken.total} {bridged.total}")
+  succession = facies.typical_succession(facies.test_order(bridged, 0.05), "sand")
+  Console.print("{broken.total} {bridged.total} {succession.facies}")
 }
 END
 stet prove

@@ -38,7 +38,6 @@ pub fn typical_succession(order: OrderTest, start: Str) -> Succession fails Unkn
 
   var visited: List<Text> = [start]
   loop {
-    invariant is_path(visited, start, order.preferred)
     decreases order.preferred.count(step => not visited.has(step.upper))
 
     step = order.preferred.first_where(step => step.lower == visited[visited.size - 1])

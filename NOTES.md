@@ -25,8 +25,8 @@
 9. A transition is preferred only if the verdict is ordered and it was observed more often than
    expected, never merely by rounding.
 10. A typical succession takes only preferred transitions, and lists no facies twice.
-11. No test for order panics or gives an infinity or NaN, and every p-value and tail probability lies
-    from 0 to 1.
+11. No test for order panics or gives an infinity or NaN, and every p-value and tail probability
+    lies from 0 to 1.
 
 ## Other rules
 - There's no tolerance for gaps. A log that's written as 10.00 to 10.99, then 11.00 to 11.99, gives

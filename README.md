@@ -2,7 +2,8 @@
 
 A Stet package that builds embedded Markov transition matrices from logged facies successions. It
 merges successive beds of one facies, counts upward transitions in one or more wells, and compares
-them with chance. Lost core breaks the chain.
+them with chance. Lost core breaks the chain. It then tests whether the order is real, and finds the
+typical succession.
 
 Add it to your project with `stet add PATH_TO_THIS_FOLDER lab/facies`.
 
@@ -32,7 +33,7 @@ fn main() {
 }
 ```
 
-demo/main.stet is a longer example, which prints its matrices as tables.
+demo/main.stet is a longer example, which prints its matrices as tables and tests them for order.
 
 ## What goes in
 - **Wells,** whose beds may be in any order. Depth grows downward, in any unit. A `Depth` is an exact
@@ -60,13 +61,57 @@ Each matrix is indexed as `[from][to]`, where `from` is the facies below.
 | `across_gaps` | How many of those span lost core |
 
 The expected counts are fitted in floats, so a difference that should be zero can come out as 2e-16,
-or print as -0.00. To pick out the transitions that beat chance, compare with a threshold, such as
-0.01, and not with zero.
+or print as -0.00. Random successions show large differences too, so to pick out the transitions
+that beat chance, use the test for order.
+
+## Testing for order
+`facies.test_order` takes an analysis and a significance level. It fails with `BadLevel` unless the
+level is above 0 and below 0.5.
+
+```stet
+order = facies.test_order(analysis, 0.05)
+Console.print("{order.verdict}, with p = {order.p_value}")
+for step in order.preferred { Console.print("{step.lower} to {step.upper}") }
+
+succession = facies.typical_succession(order, "sand")
+Console.print(succession.facies.join(", "))
+if succession.returns_to is some(name) { Console.print("and back to {name}") }
+```
+
+A cell is *possible* if its expected count is above zero.
+
+| Field | What it holds |
+|-|-|
+| `verdict` | `:ordered` if the p-value is at or below the level, and otherwise `:not_shown`, unless it's `:untestable` |
+| `preferred` | If the verdict is ordered, the cells whose tail probability is at or below the level. These are the arrows for a facies relationship diagram |
+| `residuals` | Observed less expected, over the square root of expected, or 0 if the cell isn't possible |
+| `chi_square` | The sum of the squared residuals |
+| `degrees_of_freedom` | The possible cells, less the rows and the columns that have transitions, plus one |
+| `p_value` | The upper tail of the chi-square distribution |
+| `tail_probabilities` | The binomial probability of at least the observed count, out of the row's total (Harper, 1984), or 1 if the cell isn't possible |
+| `possible_cells` | The number of possible cells |
+| `small_cells` | How many of those have an expected count below 4.999999. If many do, the p-value is rough |
+| `facies`, `level`, `across_gaps` | The scheme, the level, and how many of the tested transitions span lost core |
+
+Each `Preferred` has its `lower` and `upper` facies, `observed`, `expected` and `tail_probability`.
+The most often observed comes first. Ties go by the lower facies' place in the scheme, then the
+upper's.
+
+With no transitions, or no degrees of freedom, the totals allow only one matrix, and the verdict is
+`:untestable`. Chi-square, the degrees of freedom and the residuals are then exactly 0, and the
+p-value and the tail probabilities exactly 1. That's so for any study of two facies, like the first
+example.
+
+`facies.typical_succession` starts at the facies that you name, and keeps following the first listed
+preferred transition out of the current one. It stops when there's none, or when that leads to a
+facies that it has visited, which `returns_to` then names. It fails with `UnknownFacies` if the name
+isn't in the scheme.
 
 ## Counting across lost core
-`facies.analyze_across_gaps` takes the same arguments, and treats the beds on either side of a gap as
-if they touched. Those transitions were never seen, so it's a marked option. To ban it, put this in
-your package.stet. A ban on `other opt-outs` covers it too.
+`facies.analyze_across_gaps` takes the same arguments, and treats the beds on either side of a gap
+as if they touched. Those transitions were never seen, so it's a marked option. To ban it, put this
+in your package.stet. A ban on `other opt-outs` covers it too. Neither stops you from testing for
+order.
 
 ```
 limits src/main.stet
@@ -77,7 +122,7 @@ limits src/main.stet
 These are proved for any lookup that always answers the same for one code.
 - A call doesn't panic, unless your lookup does or memory runs out. You can call the package from a
   file that says `must not panic`. `stet add` checks this proof, so it may take half a minute.
-- Every matrix has a row and a column for each facies, and zeros on its diagonal.
+- Every matrix of an analysis has a row and a column for each facies, and zeros on its diagonal.
 - Without the option, each cell counts exactly the places where a recovered bed of one facies lies
   directly on a bed of the other, in one well. So no transition spans missing core, and the total is
   the number of facies changes within recovered stretches.
@@ -89,8 +134,22 @@ These are proved for any lookup that always answers the same for one code.
 - The expected counts are finite and not negative. That they're the right ones is only tested.
 - Each difference is finite, and is the observed count less the expected one. Each difference in
   probability is that divided by the row's observed total, or zero if the row has no transitions.
-- A call fails exactly when one of the problems above is there. The failure names one that really
-  is there, with its well and its bed, or with the facies that's repeated.
+- An analysis fails exactly when one of the problems above is there. The failure names one that
+  really is there, with its well and its bed, or with the facies that's repeated.
+- A test for order fails exactly when the level is bad. Otherwise it reports the level, and the
+  analysis's scheme and `across_gaps`.
+- The verdict is ordered exactly when the reported p-value is at or below the level, and untestable
+  exactly when the reported degrees of freedom are 0. Nothing is preferred unless it's ordered.
+- If it's ordered, the preferred transitions are the cells whose reported tail probability is at or
+  below the level, and whose count beats the expected one by more than 0.25. Each has its own cell's
+  names and figures, and the most often observed comes first. The margin is checked on every call,
+  so that rounding can never make a transition preferred.
+- No p-value or tail probability is below 0 or above 1. Each is clamped to that range, since
+  rounding can overshoot it. That none is NaN is only tested.
+- A typical succession begins where you asked, takes the first listed preferred transition at each
+  step, and lists no facies twice. It always ends, just where it should, and `returns_to` is where
+  its next step would lead. It fails exactly when the name is outside the scheme, and gives the
+  name.
 
 ## What's only tested
 - The values of the expected counts off the diagonal, which both kinds of difference depend on. They
@@ -100,6 +159,15 @@ These are proved for any lookup that always answers the same for one code.
   exact answers, on up to sixty facies and billions of transitions, it's within 1e-15 of a value
   times the number of transitions.
 - That the differences in probability lie from -1 to 1, within rounding.
+- The figures of a test for order, including an untestable study's zeros and ones. They agree with a
+  plain model on up to eight facies. For up to a million transitions, p-values and tail
+  probabilities above 1e-100 are meant to be right to 0.01%. They're within 1e-7 of their value in
+  some twenty cases that were worked out to 60 digits, which go up to a million trials and out to
+  1e-100.
+- That no figure of a test for order is infinite or NaN, with up to a billion transitions in a cell.
+- The order of preferred transitions that tie, that none is listed twice, and that the margin of
+  0.25 leaves none out. In theory, a tail probability below 0.5 takes a margin of more than 0.3.
 - The wording of a failure's message.
 - That a ban stops a program from being built, and that nothing else that's public goes round it.
-- Speed. test/large.stet analyzes a million beds of a hundred facies twice, in about a second.
+- Speed. test/large.stet analyzes a million beds of a hundred facies three times, in about a
+  second. It fails if testing them for order takes more than a second.

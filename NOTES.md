@@ -1,17 +1,19 @@
 # Notes
 
 ## Open questions
-- **Should a probability that equals the level, but for rounding, count as at the level?** The level
-  is compared with the p-value or tail probability that's reported, with no tolerance. So a tail
-  probability of exactly 1/16 may fall on either side of a level of 0.0625. The alternative is a
-  tolerance, like the one that keeps an expected count of 5 from being small.
+- **Should lost core that's thinner than the minimum be left out too?** The ticket leaves out "any
+  logged interval" that's too thin, and takes its neighbours to touch. For lost core that would count
+  a transition across missing core unasked, even in a program that bans it, against rules 2 and 4.
+  So lost core stays a gap however thin it is, in either kind of analysis, and is never among the
+  beds left out.
 
 ## Rules that must always hold
 1. No facies follows itself: the diagonal of the observed and of the expected counts is zero.
 2. Unless I ask for it, no transition is counted across missing core. None is ever counted from one
    well to another.
 3. Every change of facies within a recovered stretch is counted once, upward, in its own cell, so
-   the total is the number of those changes.
+   the total is the number of those changes. With a minimum thickness, the changes are those between
+   the beds that remain, here and in rule 4.
 4. If I do count across gaps, each change of facies across a gap of any thickness is counted once,
    upward. I'm told exactly how many transitions that added, and a program that bans the option
    can't be built with it.
@@ -27,12 +29,17 @@
 10. A typical succession takes only preferred transitions, and lists no facies twice.
 11. No test for order panics or gives an infinity or NaN, and every p-value and tail probability
     lies from 0 to 1.
+12. No bed takes part in a transition if it's thinner than the minimum. Successive touching beds of
+    one facies are measured together, once, on the log as given.
+13. With a minimum of zero, or none, no bed is left out and no answer changes.
 
 ## Other rules
 - There's no tolerance for gaps. A log that's written as 10.00 to 10.99, then 11.00 to 11.99, gives
   no transitions and no failure.
 - With the option, one facies on both sides of a gap is merged, and adds nothing to `across_gaps`.
   Lost intervals that follow one another are a single gap.
+- Beds of one facies on either side of a gap are measured apart, even with the option.
+- A thin bed beside lost core is left out, and the gap stays.
 - Each `Well` is its own chain, even if two have the same name.
 - A bed that's logged as lost core is checked for thickness and overlap like any other.
 - Codes and facies names are compared exactly, including case and spaces.

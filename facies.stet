@@ -13,6 +13,7 @@ import ./chance
 import ./logs { Region }
 import ./probability
 import ./tails
+import ./thin
 
 pub type Depth = logs.Depth
 pub type Bed = logs.Bed
@@ -26,6 +27,29 @@ pub data RepeatedFacies { name: Text }
 
 RepeatedFacies is Shown {
   fn text(self) -> Text { "the facies scheme lists \"{@name}\" twice" }
+}
+
+// How thick a bed has to be to count, in the logs' own unit. It's checked when it's made, and not
+// by an analysis, so a caller who gives none has no failure of its to handle.
+pub type MinThickness { pub readonly value: Depth }
+  claim @value >= 0
+
+pub fn MinThickness.new(value: Depth) -> MinThickness fails NegativeMinimum {
+  claim if value >= 0 { succeeds and result.value == value } else { fails }
+  claim if fails NegativeMinimum(refused) { refused.minimum == value }
+
+  if value < 0 { fail NegativeMinimum { minimum: value } }
+  MinThickness { value }
+}
+
+const no_minimum = MinThickness { value: 0 }
+
+pub data NegativeMinimum { minimum: Depth }
+
+NegativeMinimum is Shown {
+  fn text(self) -> Text {
+    "the minimum thickness is {@minimum.text().without_trailing_zeros()}, but can't be negative"
+  }
 }
 
 // Each matrix is indexed as [from][to], where from is the facies below and to is the one above.
@@ -48,6 +72,8 @@ pub type Analysis {
   pub readonly total: Int,
   // How many of those span lost core. It's zero unless analyze_across_gaps was used.
   pub readonly across_gaps: Int,
+  // How many logged beds were thinner than the minimum. Lost core is never among them.
+  pub readonly beds_left_out: Int,
 }
   claim is_hollow(@observed, @facies.size, 0) and is_hollow(@expected, @facies.size, 0.0)
   claim every row in @expected {
@@ -81,8 +107,15 @@ spec fn has_zero_diagonal(matrix: [List<F64>], size: Int) -> Bool {
 // Counts the upward transitions in all of the wells together. Lost core breaks the chain.
 //
 // The scheme lists the study's facies, and the lookup says what each of the logger's codes means.
-pub fn analyze(wells: [Well], scheme: [Text], lookup: readonly fn(Str) -> Meaning) -> Analysis
-    fails RepeatedFacies | BadLog {
+//
+// A bed that's thinner than the minimum is left out, and its neighbours are taken to touch.
+// Touching beds of one facies are measured together. Lost core is never left out, however thin.
+pub fn analyze(
+  wells: [Well],
+  scheme: [Text],
+  lookup: readonly fn(Str) -> Meaning,
+  minimum: MinThickness = no_minimum,
+) -> Analysis fails RepeatedFacies | BadLog {
   claim succeeds == is_sound_study(wells, scheme, lookup)
   claim if fails RepeatedFacies(repeated) { scheme.count_of(repeated.name) > 1 }
   claim if fails BadLog(problem) {
@@ -103,7 +136,7 @@ pub fn analyze(wells: [Well], scheme: [Text], lookup: readonly fn(Str) -> Meanin
   }
 
   proof changes_are_contacts(wells, scheme, lookup)
-  analyze_with(:broken, wells, scheme, lookup)
+  analyze_with(:broken, wells, scheme, lookup, minimum.value)
 }
 
 // Like analyze, but takes the beds on either side of lost core to be in contact. If they have the
@@ -112,6 +145,7 @@ pub restricted fn analyze_across_gaps(
   wells: [Well],
   scheme: [Text],
   lookup: readonly fn(Str) -> Meaning,
+  minimum: MinThickness = no_minimum,
 ) -> Analysis fails RepeatedFacies | BadLog {
   weakens "A transition across lost core was never seen, and the missing beds may be of any facies."
 
@@ -142,7 +176,7 @@ pub restricted fn analyze_across_gaps(
   }
 
   proof changes_go_upward(wells, scheme, lookup)
-  analyze_with(:bridged, wells, scheme, lookup)
+  analyze_with(:bridged, wells, scheme, lookup, minimum.value)
 }
 
 // This has to stay private, or an importer could bridge gaps in spite of a ban.
@@ -151,6 +185,7 @@ fn analyze_with(
   wells: [Well],
   scheme: [Text],
   lookup: readonly fn(Str) -> Meaning,
+  minimum: Depth,
 ) -> Analysis {
   claim succeeds == is_sound_study(wells, scheme, lookup)
   claim if fails RepeatedFacies(repeated) { scheme.count_of(repeated.name) > 1 }
@@ -173,7 +208,7 @@ fn analyze_with(
   }
 
   check_scheme(scheme)
-  var found = List<chain.Transition>()
+  var found = List<chain.Transition>(), beds_left_out = 0
   for at, well in wells {
     invariant every step in found {
       step.from != step.to and step.from < scheme.size and step.to < scheme.size
@@ -188,13 +223,16 @@ fn analyze_with(
         == if gaps is :bridged { gap_changes(wells[..at], region, scheme, lookup) } else { 0 }
     }
 
-    found.append(chain.transitions(logs.read_column(well, scheme, lookup), gaps))
+    column = logs.read_column(well, scheme, lookup)
+    kept = thin.leave_out(column, minimum)
+    beds_left_out += column.size - kept.size
+    found.append(chain.transitions(kept, gaps))
   }
 
-  summarize(found, scheme)
+  summarize(found, scheme, beds_left_out)
 }
 
-fn summarize(found: [chain.Transition], scheme: [Text]) -> Analysis {
+fn summarize(found: [chain.Transition], scheme: [Text], beds_left_out: Int) -> Analysis {
   proved require every step in found {
     step.from != step.to and step.from < scheme.size and step.to < scheme.size
   }
@@ -230,6 +268,7 @@ fn summarize(found: [chain.Transition], scheme: [Text]) -> Analysis {
     probability_differences,
     total: found.size,
     across_gaps: found.count(step => step.spans_gap),
+    beds_left_out,
   }
 }
 

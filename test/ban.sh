@@ -14,6 +14,9 @@ pub type Meaning
 pub type BadLog
 pub type Reason
 pub data RepeatedFacies
+pub type MinThickness
+pub fn MinThickness.new
+pub data NegativeMinimum
 pub type Analysis
 pub fn analyze
 pub restricted fn analyze_across_gaps

@@ -224,8 +224,9 @@ fn analyze_with(
     }
 
     column = logs.read_column(well, scheme, lookup)
+    recovered = column.size
     kept = thin.leave_out(column, minimum)
-    beds_left_out += column.size - kept.size
+    beds_left_out += recovered - kept.size
     found.append(chain.transitions(kept, gaps))
   }
 

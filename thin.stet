@@ -4,7 +4,10 @@ import ./logs { Depth, Layer }
 
 // Returns the layers that remain. A layer is stretched up over the thin ones that lie on it, so it
 // touches whatever they touched. It's never stretched over lost core, so every gap stays a gap.
-pub fn leave_out(column: [Layer], minimum: Depth) -> List<Layer> {
+pub fn leave_out(take column: List<Layer>, minimum: Depth) -> List<Layer> {
+  // Nothing would go, and measuring would add a tenth to the time of an analysis.
+  if minimum == 0 { return column }
+
   are_thin = find_thin(column, minimum)
   var kept = List<Layer>()
   for at, layer in column {

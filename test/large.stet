@@ -1,6 +1,6 @@
-// Runs a million beds of a hundred facies through both analyses, in a shuffled order, and
-// through the test for order.
-import facies { Analysis, Bed, Depth, Meaning, OrderTest, Well }
+// Runs a million beds of a hundred facies through both analyses, in a shuffled order, with and
+// without a minimum thickness, and through the test for order.
+import facies { Analysis, Bed, Depth, Meaning, MinThickness, OrderTest, Well }
 import random
 
 const facies_count = 100
@@ -34,6 +34,52 @@ fn random_well(scheme: [Text]) -> Well {
   Well { name: "random", beds }
 }
 
+// Every other bed is a drape, and the beds between them follow one another in a cycle.
+fn draped_well(scheme: [Text]) -> Well {
+  beds = List.filled_by(bed_count, at => {
+    base = Depth(bed_count - at / 2)
+    if at % 2 == 0 {
+      Bed { top: base - 0.99, base, code: scheme[at / 2 % facies_count] }
+    } else {
+      Bed { top: base - 1, base: base - 0.99, code: scheme[(at / 2 + 50) % facies_count] }
+    }
+  })
+
+  Well { name: "draped", beds }
+}
+
+// Every bed is thin, but they're all of one facies.
+fn laminated_well(scheme: [Text]) -> Well {
+  beds = List.filled_by(bed_count, at => Bed {
+    top: Depth.units(at),
+    base: Depth.units(at + 1),
+    code: scheme[0],
+  })
+
+  Well { name: "laminated", beds }
+}
+
+fn check_minimum(well: Well, scheme: [Text], minimum: Depth, total: Int, left_out: Int) {
+  wells = [well]
+  start = Clock.monotonic()
+  _ = facies.analyze(wells, scheme, meaning_of)
+  plain = Clock.monotonic() - start
+  broken = facies.analyze(wells, scheme, meaning_of, MinThickness(minimum))
+  taken = Clock.monotonic() - start - plain
+
+  // This leaves room for a busy machine, but not for measuring a run once for each of its beds.
+  if taken > plain * 2 + 1s {
+    panic("{well.name} took {taken} with a minimum, and {plain} without")
+  }
+
+  bridged = facies.analyze_across_gaps(wells, scheme, meaning_of, MinThickness(minimum))
+  for analysis in [broken, bridged] {
+    if analysis.total != total or analysis.beds_left_out != left_out {
+      panic("{well.name} counted {analysis.total}, and left out {analysis.beds_left_out}")
+    }
+  }
+}
+
 fn timed_test(analysis: Analysis) -> OrderTest {
   start = Clock.monotonic()
   order = facies.test_order(analysis, 0.01)
@@ -65,4 +111,8 @@ fn main() {
   if cycle.facies != scheme or cycle.returns_to != "F0" { panic("the succession is {cycle}") }
   noise = timed_test(facies.analyze([random_well(scheme)], scheme, meaning_of))
   if noise.verdict is not :not_shown { panic("noise is {noise.verdict}, at {noise.p_value}") }
+
+  check_minimum(draped_well(scheme), scheme, 0.05, bed_count / 2 - 1, bed_count / 2)
+  check_minimum(laminated_well(scheme), scheme, 1, 0, 0)
+  check_minimum(laminated_well(scheme), scheme, 1.000001, 0, bed_count)
 }

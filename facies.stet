@@ -123,11 +123,19 @@ pub fn analyze(
   }
 
   claim if succeeds { result.facies == scheme and result.across_gaps == 0 }
-  claim if succeeds { result.total == changes(wells, :whole, scheme, lookup) }
-  claim if succeeds { has_only_changes(result.observed, wells, scheme, lookup) }
-
-  // No succession is reported unless someone could have seen it in the core.
   claim if succeeds {
+    counts_thick_beds(result, :broken, wells, scheme, lookup, minimum.value)
+  }
+
+  // With no minimum, every bed counts, just as it was logged.
+  claim if succeeds and minimum.value == 0 {
+    result.beds_left_out == 0
+      and result.total == changes(wells, :whole, scheme, lookup)
+      and has_only_changes(result.observed, wells, scheme, lookup)
+  }
+
+  // And no succession is reported unless someone could have seen it in the core.
+  claim if succeeds and minimum.value == 0 {
     every from, row in result.observed {
       every to, count in row {
         count == 0 or any well in wells { shows_contact(well, scheme[from], scheme[to], lookup) }
@@ -135,6 +143,7 @@ pub fn analyze(
     }
   }
 
+  proof zero_changes_nothing(wells, scheme, lookup)
   proof changes_are_contacts(wells, scheme, lookup)
   analyze_with(:broken, wells, scheme, lookup, minimum.value)
 }
@@ -157,17 +166,19 @@ pub restricted fn analyze_across_gaps(
 
   claim if succeeds { result.facies == scheme }
   claim if succeeds {
-    result.total == changes(wells, :whole, scheme, lookup) + result.across_gaps
+    counts_thick_beds(result, :bridged, wells, scheme, lookup, minimum.value)
   }
 
-  claim if succeeds {
-    result.across_gaps == gap_changes(wells, :whole, scheme, lookup)
+  // With no minimum, every bed counts, just as it was logged.
+  claim if succeeds and minimum.value == 0 {
+    result.beds_left_out == 0
+      and result.total == changes(wells, :whole, scheme, lookup) + result.across_gaps
+      and result.across_gaps == gap_changes(wells, :whole, scheme, lookup)
+      and has_gap_changes_too(result.observed, wells, scheme, lookup)
   }
-
-  claim if succeeds { has_gap_changes_too(result.observed, wells, scheme, lookup) }
 
   // Even across a gap, no succession is reported upside down or from one well to another.
-  claim if succeeds {
+  claim if succeeds and minimum.value == 0 {
     every from, row in result.observed {
       every to, count in row {
         count == 0 or any well in wells { shows_order(well, scheme[from], scheme[to], lookup) }
@@ -175,6 +186,7 @@ pub restricted fn analyze_across_gaps(
     }
   }
 
+  proof zero_changes_nothing(wells, scheme, lookup)
   proof changes_go_upward(wells, scheme, lookup)
   analyze_with(:bridged, wells, scheme, lookup, minimum.value)
 }
@@ -195,42 +207,90 @@ fn analyze_with(
 
   claim if succeeds { result.facies == scheme }
   claim if succeeds {
-    result.total == changes(wells, :whole, scheme, lookup) + result.across_gaps
+    counts_thick_beds(result, gaps, wells, scheme, lookup, minimum)
   }
 
-  claim if succeeds and gaps is :broken {
-    result.across_gaps == 0 and has_only_changes(result.observed, wells, scheme, lookup)
-  }
-
-  claim if succeeds and gaps is :bridged {
-    result.across_gaps == gap_changes(wells, :whole, scheme, lookup)
-      and has_gap_changes_too(result.observed, wells, scheme, lookup)
+  claim if succeeds and minimum == 0 {
+    result.beds_left_out == 0 and every well in wells { is_as_logged(well, scheme, lookup) }
   }
 
   check_scheme(scheme)
-  var found = List<chain.Transition>(), beds_left_out = 0
+  var found = List<chain.Transition>(), left_out = List<logs.Layer>()
   for at, well in wells {
     invariant every step in found {
       step.from != step.to and step.from < scheme.size and step.to < scheme.size
     }
 
     invariant every region: Region {
-      chain.unbroken(found, region) == changes(wells[..at], region, scheme, lookup)
+      chain.unbroken(found, region)
+        == thick_changes(wells[..at], false, region, scheme, lookup, minimum)
     }
 
     invariant every region: Region {
       chain.bridging(found, region)
-        == if gaps is :bridged { gap_changes(wells[..at], region, scheme, lookup) } else { 0 }
+        == if gaps is :bridged {
+          thick_changes(wells[..at], true, region, scheme, lookup, minimum)
+        } else {
+          0
+        }
     }
 
-    column = logs.read_column(well, scheme, lookup)
-    recovered = column.size
-    kept = thin.leave_out(column, minimum)
-    beds_left_out += recovered - kept.size
-    found.append(chain.transitions(kept, gaps))
+    invariant left_out.size == thin_beds(wells[..at], scheme, lookup, minimum)
+    invariant if minimum == 0 {
+      left_out.size == 0 and every done in wells[..at] { is_as_logged(done, scheme, lookup) }
+    }
+
+    found.append(well_transitions(gaps, well, scheme, lookup, minimum, edit left_out))
   }
 
-  summarize(found, scheme, beds_left_out)
+  summarize(found, scheme, left_out.size)
+}
+
+// The whole log is checked before any bed is left out.
+fn well_transitions(
+  gaps: chain.Gaps,
+  well: Well,
+  scheme: [Text],
+  lookup: readonly fn(Str) -> Meaning,
+  minimum: Depth,
+  edit left_out: List<logs.Layer>,
+) -> List<chain.Transition> {
+  spec layers = logs.recovered(well.beds, scheme, lookup)
+
+  claim succeeds == logs.is_sound(well, scheme, lookup)
+  claim if fails BadLog(problem) { logs.is_problem_of(problem, well, scheme, lookup) }
+  claim if succeeds {
+    every step in result {
+      step.from != step.to and step.from < scheme.size and step.to < scheme.size
+    }
+  }
+
+  claim if succeeds {
+    every region: Region {
+      chain.unbroken(result, region) == thin.changes(layers, minimum, false, region)
+    }
+  }
+
+  claim if succeeds {
+    every region: Region {
+      chain.bridging(result, region)
+        == if gaps is :bridged { thin.changes(layers, minimum, true, region) } else { 0 }
+    }
+  }
+
+  claim if succeeds {
+    left_out.size == (old left_out).size + thin.thin_count(layers, minimum)
+  }
+
+  claim if succeeds and minimum == 0 {
+    left_out.size == (old left_out).size and is_as_logged(well, scheme, lookup)
+  }
+
+  column = logs.read_column(well, scheme, lookup)
+  proof thin.remaining_is_right(column, layers, minimum)
+  proof thin.no_facies_is_added(column, column.size, minimum, scheme.size)
+  proof thin.nothing_goes_at_zero(column, column.size)
+  chain.transitions(thin.leave_out(column, minimum, edit left_out), gaps)
 }
 
 fn summarize(found: [chain.Transition], scheme: [Text], beds_left_out: Int) -> Analysis {
@@ -238,7 +298,7 @@ fn summarize(found: [chain.Transition], scheme: [Text], beds_left_out: Int) -> A
     step.from != step.to and step.from < scheme.size and step.to < scheme.size
   }
 
-  claim result.facies == scheme
+  claim result.facies == scheme and result.beds_left_out == beds_left_out
   claim result.total == chain.unbroken(found, :whole) + result.across_gaps
   claim result.across_gaps == chain.bridging(found, :whole)
   claim every from, row in result.observed {
@@ -290,6 +350,62 @@ spec fn has_no_repeats(scheme: [Text]) -> Bool {
   every at, name in scheme {
     every earlier in 0..at { scheme[earlier] != name }
   }
+}
+
+// Whether an analysis counts the changes between the beds that are thick enough, each in its own
+// cell, and nothing else, and says how many beds were too thin.
+spec fn counts_thick_beds(
+  analysis: Analysis,
+  gaps: chain.Gaps,
+  wells: [Well],
+  scheme: [Text],
+  lookup: readonly fn(Str) -> Meaning,
+  minimum: Depth,
+) -> Bool {
+  analysis.beds_left_out == thin_beds(wells, scheme, lookup, minimum)
+    and analysis.total
+      == thick_changes(wells, false, :whole, scheme, lookup, minimum) + analysis.across_gaps
+    and analysis.across_gaps
+      == (if gaps is :bridged {
+        thick_changes(wells, true, :whole, scheme, lookup, minimum)
+      } else {
+        0
+      })
+    and every from, row in analysis.observed {
+      every to, count in row {
+        count
+          == thick_changes(wells, false, :cell(from, to), scheme, lookup, minimum)
+            + if gaps is :bridged {
+              thick_changes(wells, true, :cell(from, to), scheme, lookup, minimum)
+            } else {
+              0
+            }
+      }
+    }
+}
+
+// The number of recovered beds that are thinner than the minimum.
+spec fn thin_beds(
+  wells: [Well],
+  scheme: [Text],
+  lookup: readonly fn(Str) -> Meaning,
+  minimum: Depth,
+) -> Int {
+  wells.sum(well => thin.thin_count(logs.recovered(well.beds, scheme, lookup), minimum))
+}
+
+// The number of changes of facies between the other beds, either across lost core or not.
+spec fn thick_changes(
+  wells: [Well],
+  spans_gap: Bool,
+  region: Region,
+  scheme: [Text],
+  lookup: readonly fn(Str) -> Meaning,
+  minimum: Depth,
+) -> Int {
+  wells.sum(
+    well => thin.changes(logs.recovered(well.beds, scheme, lookup), minimum, spans_gap, region)
+  )
 }
 
 // The number of changes of facies within the wells' recovered stretches.

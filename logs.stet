@@ -52,6 +52,10 @@ pub fn read_column(well: Well, scheme: [Text], lookup: readonly fn(Str) -> Meani
   }
 
   claim if succeeds {
+    is_column(result) and is_permutation(result, recovered(well.beds, scheme, lookup))
+  }
+
+  claim if succeeds {
     every region: Region {
       column_changes(result, region) == logged_changes(well.beds, region, scheme, lookup)
     }
@@ -94,6 +98,9 @@ pub fn read_column(well: Well, scheme: [Text], lookup: readonly fn(Str) -> Meani
     gaps_ignore_order(beds, well.beds, region, scheme, lookup)
   }
 
+  proof layers_are_stacked(beds, scheme, lookup)
+  proof layers_are_recovered(beds, scheme, lookup)
+  proof recovery_ignores_order(beds, well.beds, scheme, lookup)
   column
 }
 
@@ -170,6 +177,13 @@ spec fn is_stacked(beds: [Bed]) -> Bool {
   }
 }
 
+// The same for layers.
+pub spec fn is_column(layers: [Layer]) -> Bool {
+  every at, layer in layers {
+    layer.top < layer.base and every lower in 0..at { layer.base <= layers[lower].top }
+  }
+}
+
 // The part of a matrix that a claim is about.
 pub type Region = cell(Int, Int) | whole
 
@@ -207,6 +221,19 @@ spec fn is_change(
 
 spec fn facies_of(bed: Bed, scheme: [Text], lookup: readonly fn(Str) -> Meaning) -> Int? {
   if lookup(bed.code) is :facies(name) { scheme.find(name) } else { none }
+}
+
+// A layer for each bed that isn't lost core, in the order that they were logged.
+pub spec fn recovered(beds: [Bed], scheme: [Text], lookup: readonly fn(Str) -> Meaning) -> [Layer] {
+  beds
+    .filter(bed => facies_of(bed, scheme, lookup) is not none)
+    .map(bed => layer_of(bed, scheme, lookup))
+}
+
+// It only has a default because a spec needs a value for every input.
+spec fn layer_of(bed: Bed, scheme: [Text], lookup: readonly fn(Str) -> Meaning) -> Layer {
+  place = facies_of(bed, scheme, lookup) else 0
+  Layer { top: bed.top, base: bed.base, facies: if 0 <= place <= 1 << 48 { place } else { 0 } }
 }
 
 // The same number, for layers that are already in order.

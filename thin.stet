@@ -1,20 +1,40 @@
 // Leaves the beds that are too thin to matter out of a column.
 
-import ./logs { Depth, Layer }
+part proofs/thin
 
-// Returns the layers that remain. A layer is stretched up over the thin ones that lie on it, so it
-// touches whatever they touched. It's never stretched over lost core, so every gap stays a gap.
-pub fn leave_out(take column: List<Layer>, minimum: Depth) -> List<Layer> {
+import ./logs { Depth, Layer, Region }
+
+// Returns the layers that remain, and adds the others to left_out. A layer is stretched up over the
+// thin ones that lie on it, so it touches whatever they touched. It's never stretched over lost
+// core, so every gap stays a gap.
+pub fn leave_out(
+  take column: List<Layer>,
+  minimum: Depth,
+  edit left_out: List<Layer>,
+) -> List<Layer> {
+  proved require logs.is_column(column)
+
+  claim result == remaining(old column, (old column).size, minimum)
+  claim left_out.size == (old left_out).size + thin_count(old column, minimum)
+
   // Nothing would go, and measuring would add a tenth to the time of an analysis.
-  if minimum == 0 { return column }
+  if minimum == 0 {
+    proof nothing_goes_at_zero(column, column.size)
+    return column
+  }
 
   are_thin = find_thin(column, minimum)
   var kept = List<Layer>()
   for at, layer in column {
-    if not are_thin[at] {
+    invariant kept == remaining(column, at, minimum)
+    invariant left_out.size
+      == (old left_out).size + column[..at].count(each => is_thin(each, column, minimum))
+
+    if are_thin[at] {
+      left_out.push(layer)
+      if edit kept.last() is some(below) and below.top == layer.base { below.top = layer.top }
+    } else {
       kept.push(layer)
-    } else if edit kept.last() is some(below) and below.top == layer.base {
-      below.top = layer.top
     }
   }
 
@@ -23,13 +43,26 @@ pub fn leave_out(take column: List<Layer>, minimum: Depth) -> List<Layer> {
 
 // Says which layers are too thin. Each run of touching layers of one facies is measured as a whole.
 fn find_thin(column: [Layer], minimum: Depth) -> List<Bool> {
+  proved require logs.is_column(column)
+
+  claim result.size == column.size
+  claim every at, layer in column { result[at] == is_thin(layer, column, minimum) }
+
   var are_thin = List<Bool>()
   for at, layer in column {
+    invariant are_thin.size <= at and (at < column.size or are_thin.size == at)
+    invariant every done, answer in are_thin { answer == is_thin(column[done], column, minimum) }
+    invariant every i in are_thin.size..at { continues(column[i], column[i + 1]) }
+    invariant if 0 < are_thin.size < column.size {
+      not continues(column[are_thin.size - 1], column[are_thin.size])
+    }
+
     if column.get(at + 1) is some(above) and continues(layer, above) { continue }
 
     // The run began at the first layer that has no answer yet. Two depths can be further apart than
     // a Depth can hold.
     thickness = i128(column[are_thin.size].base.units) - layer.top.units
+    proof run_is_measured_whole(column, are_thin.size, at, minimum)
     are_thin.grow_to(at + 1, thickness < minimum.units)
   }
 
@@ -38,4 +71,70 @@ fn find_thin(column: [Layer], minimum: Depth) -> List<Bool> {
 
 fn continues(below: Layer, above: Layer) -> Bool {
   below.top == above.base and below.facies == above.facies
+}
+
+// The rest says what should happen to a well's layers, which may be in any order. It tries every
+// pair of them, so it owes nothing to how the code finds runs or stretches layers.
+
+// Whether a layer lies between two breaks that are less than the minimum apart. A break is a top or
+// a base that touches no layer of the same facies.
+pub spec fn is_thin(layer: Layer, layers: [Layer], minimum: Depth) -> Bool {
+  any high in layers {
+    any low in layers {
+      high.top <= layer.top
+        and layer.base <= low.base
+        and low.base.units - high.top.units < minimum.units
+        and has_break_above(high, layers)
+        and has_break_below(low, layers)
+    }
+  }
+}
+
+spec fn has_break_above(layer: Layer, layers: [Layer]) -> Bool {
+  every other in layers { other.base != layer.top or other.facies != layer.facies }
+}
+
+spec fn has_break_below(layer: Layer, layers: [Layer]) -> Bool {
+  every other in layers { other.top != layer.base or other.facies != layer.facies }
+}
+
+pub spec fn thin_count(layers: [Layer], minimum: Depth) -> Int {
+  layers.count(layer => is_thin(layer, layers, minimum))
+}
+
+// The number of changes of facies between the layers that remain, either across lost core or not.
+pub spec fn changes(layers: [Layer], minimum: Depth, spans_gap: Bool, region: Region) -> Int {
+  layers.sum(
+    above => layers.count(below => is_change(below, above, layers, minimum, spans_gap, region))
+  )
+}
+
+spec fn is_change(
+  below: Layer,
+  above: Layer,
+  layers: [Layer],
+  minimum: Depth,
+  spans_gap: Bool,
+  region: Region,
+) -> Bool {
+  are_neighbours(below, above, layers, minimum)
+    and has_gap(below, above, layers) == spans_gap
+    and region.has_change(below.facies, above.facies)
+}
+
+// Whether both layers are thick enough, and every layer between them is thin.
+spec fn are_neighbours(below: Layer, above: Layer, layers: [Layer], minimum: Depth) -> Bool {
+  above.base <= below.top
+    and not is_thin(below, layers, minimum)
+    and not is_thin(above, layers, minimum)
+    and every layer in layers {
+      layer.base <= above.base or below.top <= layer.top or is_thin(layer, layers, minimum)
+    }
+}
+
+// Whether, on the way up from one layer to another, there's a top that nothing lies on.
+spec fn has_gap(below: Layer, above: Layer, layers: [Layer]) -> Bool {
+  any layer in layers {
+    above.base < layer.top <= below.top and every other in layers { other.base != layer.top }
+  }
 }

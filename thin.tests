@@ -1,15 +1,22 @@
 fn layer(top: Depth, base: Depth, facies: Size) -> Layer { Layer { top, base, facies } }
 
+fn kept(column: [Layer], minimum: Depth) -> List<Layer> {
+  var left_out = List<Layer>()
+  rest = leave_out(column, minimum, edit left_out)
+  expect rest.size + left_out.size == column.size
+  rest
+}
+
 test "a layer is stretched over the thin ones above it" {
   column = [layer(7, 10, 0), layer(6, 7, 1), layer(5, 6, 2), layer(2, 5, 3)]
-  expect leave_out(column, 2) == [layer(5, 10, 0), layer(2, 5, 3)]
-  expect leave_out(column, each<Depth>(0, 1)) == column
-  expect leave_out(column, 4) == []
+  expect kept(column, 2) == [layer(5, 10, 0), layer(2, 5, 3)]
+  expect kept(column, each<Depth>(0, 1)) == column
+  expect kept(column, 4) == []
 }
 
 test "no layer is stretched over a gap" {
   column = [layer(7, 10, 0), layer(6, 7, 1), layer(5, 5.999999, 2), layer(2, 5, 3)]
-  expect leave_out(column, 2) == [layer(6, 10, 0), layer(2, 5, 3)]
+  expect kept(column, 2) == [layer(6, 10, 0), layer(2, 5, 3)]
 }
 
 test "layers of one facies are measured together only if they touch" {

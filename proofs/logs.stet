@@ -86,3 +86,37 @@ proof fn stacked_changes(
     if beds.size >= 3 { highest_layer(lower[..lower.size - 1], scheme, lookup) }
   }
 }
+
+proof fn layers_are_recovered(beds: [Bed], scheme: [Text], lookup: readonly fn(Str) -> Meaning) {
+  require scheme.size <= 1 << 48
+
+  claim layers_of(beds, scheme, lookup) == recovered(beds, scheme, lookup)
+  decreases beds.size
+
+  if beds.size >= 1 {
+    spec lower = beds[..beds.size - 1]
+    prove beds == lower + [beds[beds.size - 1]]
+    layers_are_recovered(lower, scheme, lookup)
+  }
+}
+
+proof fn recovery_ignores_order(
+  a: [Bed],
+  b: [Bed],
+  scheme: [Text],
+  lookup: readonly fn(Str) -> Meaning,
+) {
+  require is_permutation(a, b)
+
+  claim is_permutation(recovered(a, scheme, lookup), recovered(b, scheme, lookup))
+}
+
+proof fn layers_are_stacked(beds: [Bed], scheme: [Text], lookup: readonly fn(Str) -> Meaning) {
+  require is_stacked(beds)
+
+  claim is_column(layers_of(beds, scheme, lookup))
+  claim every layer in layers_of(beds, scheme, lookup) { layer.top >= beds[beds.size - 1].top }
+  decreases beds.size
+
+  if beds.size >= 1 { layers_are_stacked(beds[..beds.size - 1], scheme, lookup) }
+}

@@ -1,0 +1,277 @@
+// Shows that a column's stretched layers have the changes that its thick ones should.
+
+part of thin
+
+// What's left of a column's lowest layers.
+pub spec fn remaining(column: [Layer], size: Int, minimum: Depth) -> [Layer] {
+  decreases size
+
+  if not (0 < size <= column.size) { return [] }
+  layer = column[size - 1]
+  kept = remaining(column, size - 1, minimum)
+  if not is_thin(layer, column, minimum) { return kept + [layer] }
+  below = kept.last() else return kept
+  if below.top != layer.base { return kept }
+  kept[..kept.size - 1] + [Layer { ..below, top: layer.top }]
+}
+
+pub proof fn nothing_goes_at_zero(column: [Layer], size: Int) {
+  require logs.is_column(column), 0 <= size <= column.size
+
+  claim every layer in column { not is_thin(layer, column, 0) }
+  claim remaining(column, size, 0) == column[..size]
+  decreases size
+
+  if size > 0 { nothing_goes_at_zero(column, size - 1) }
+}
+
+// In a column, a layer can only touch the ones next to it.
+proof fn breaks_are_local(column: [Layer], at: Int) {
+  require logs.is_column(column), 0 <= at < column.size
+
+  claim has_break_above(column[at], column)
+    == (at + 1 == column.size or not continues(column[at], column[at + 1]))
+  claim has_break_below(column[at], column)
+    == (at == 0 or not continues(column[at - 1], column[at]))
+}
+
+proof fn run_is_measured_whole(column: [Layer], first: Int, last: Int, minimum: Depth) {
+  require logs.is_column(column), 0 <= first <= last < column.size
+  require every at in first..last { continues(column[at], column[at + 1]) }
+  require first == 0 or not continues(column[first - 1], column[first])
+  require last + 1 == column.size or not continues(column[last], column[last + 1])
+
+  claim every at in first..last + 1 {
+    is_thin(column[at], column, minimum)
+      == (column[first].base.units - column[last].top.units < minimum.units)
+  } by {
+    breaks_are_local(column, first)
+    breaks_are_local(column, last)
+    prove column[last].top <= column[at].top and column[at].base <= column[first].base
+    prove every i, high in column {
+      if high.top <= column[at].top and has_break_above(high, column) {
+        high.top <= column[last].top
+      }
+    } by {
+      breaks_are_local(column, i)
+    }
+
+    prove every i, low in column {
+      if column[at].base <= low.base and has_break_below(low, column) {
+        column[first].base <= low.base
+      }
+    } by {
+      breaks_are_local(column, i)
+    }
+  }
+}
+
+// The position of the highest thick layer among a column's lowest, or -1 if they're all thin.
+spec fn highest_thick(column: [Layer], size: Int, minimum: Depth) -> Int {
+  claim if 0 <= size <= column.size {
+    -1 <= result < size
+      and (result == -1 or not is_thin(column[result], column, minimum))
+      and every at in result + 1..size { is_thin(column[at], column, minimum) }
+  }
+
+  decreases size
+
+  if not (0 < size <= column.size) { return -1 }
+  if is_thin(column[size - 1], column, minimum) {
+    highest_thick(column, size - 1, minimum)
+  } else {
+    size - 1
+  }
+}
+
+spec fn all_touch(column: [Layer], first: Int, last: Int) -> Bool {
+  0 <= first
+    and last < column.size
+    and every at in first..last { column[at].top == column[at + 1].base }
+}
+
+proof fn gaps_are_local(column: [Layer], first: Int, last: Int) {
+  require logs.is_column(column), 0 <= first < last < column.size
+
+  claim has_gap(column[first], column[last], column) == not all_touch(column, first, last)
+
+  prove every at in first..last {
+    (column[at].top != column[at + 1].base)
+      == (column[last].base < column[at].top <= column[first].top
+        and every other in column { other.base != column[at].top })
+  }
+
+  prove every at, layer in column {
+    if column[last].base < layer.top <= column[first].top { first <= at < last }
+  }
+}
+
+// The highest layer that remains is the highest thick one, stretched up to the first gap.
+proof fn highest_remaining(column: [Layer], size: Int, minimum: Depth) {
+  require logs.is_column(column), 0 <= size <= column.size
+
+  spec kept = remaining(column, size, minimum)
+  spec at = highest_thick(column, size, minimum)
+
+  claim (kept.size == 0) == (at == -1)
+  claim if kept.last() is some(layer) {
+    layer.facies == column[at].facies
+      and layer.top >= column[size - 1].top
+      and (layer.top == column[size - 1].top) == all_touch(column, at, size - 1)
+  }
+
+  decreases size
+
+  if size > 0 { highest_remaining(column, size - 1, minimum) }
+}
+
+// A layer can only follow the highest thick one below it.
+proof fn follows_highest_thick(
+  column: [Layer],
+  at: Int,
+  minimum: Depth,
+  spans_gap: Bool,
+  region: Region,
+) {
+  require logs.is_column(column), 0 <= at < column.size
+
+  spec above = column[at]
+
+  claim column.count(below => is_change(below, above, column, minimum, spans_gap, region)) == Int(
+    not is_thin(above, column, minimum)
+      and remaining(column, at, minimum).last() is some(layer)
+      and (layer.top != above.base) == spans_gap
+      and region.has_change(layer.facies, above.facies)
+  )
+
+  spec highest = highest_thick(column, at, minimum)
+  highest_remaining(column, at, minimum)
+  prove every i, below in column {
+    are_neighbours(below, above, column, minimum)
+      == (i == highest and not is_thin(above, column, minimum))
+  }
+
+  if highest >= 0 {
+    gaps_are_local(column, highest, at)
+    count_differs_at(
+      column,
+      highest,
+      below => is_change(below, above, column, minimum, spans_gap, region),
+      _ => false,
+    )
+  }
+}
+
+spec fn column_changes(column: [Layer], spans_gap: Bool, region: Region) -> Int {
+  if spans_gap {
+    logs.column_gap_changes(column, region)
+  } else {
+    logs.column_changes(column, region)
+  }
+}
+
+proof fn one_more_layer(column: [Layer], at: Int, minimum: Depth, spans_gap: Bool, region: Region) {
+  require 0 <= at < column.size
+
+  spec above = column[at]
+  spec kept = remaining(column, at, minimum)
+
+  claim column_changes(remaining(column, at + 1, minimum), spans_gap, region)
+    == column_changes(kept, spans_gap, region) + Int(
+      not is_thin(above, column, minimum)
+        and kept.last() is some(layer)
+        and (layer.top != above.base) == spans_gap
+        and region.has_change(layer.facies, above.facies)
+    )
+}
+
+proof fn remaining_changes(
+  column: [Layer],
+  size: Int,
+  minimum: Depth,
+  spans_gap: Bool,
+  region: Region,
+) {
+  require logs.is_column(column), 0 <= size <= column.size
+
+  claim column_changes(remaining(column, size, minimum), spans_gap, region) == column[..size].sum(
+    above => column.count(below => is_change(below, above, column, minimum, spans_gap, region))
+  )
+  decreases size
+
+  if size > 0 {
+    remaining_changes(column, size - 1, minimum, spans_gap, region)
+    follows_highest_thick(column, size - 1, minimum, spans_gap, region)
+    one_more_layer(column, size - 1, minimum, spans_gap, region)
+  }
+}
+
+proof fn thinness_ignores_order(a: [Layer], b: [Layer], minimum: Depth) {
+  require is_permutation(a, b)
+
+  claim every layer in a { is_thin(layer, a, minimum) == is_thin(layer, b, minimum) }
+  claim thin_count(a, minimum) == thin_count(b, minimum)
+
+  permutation_has_same_items(a, b)
+  prove every layer in a {
+    has_break_above(layer, a) == has_break_above(layer, b)
+      and has_break_below(layer, a) == has_break_below(layer, b)
+  }
+}
+
+proof fn changes_ignore_order(
+  a: [Layer],
+  b: [Layer],
+  minimum: Depth,
+  spans_gap: Bool,
+  region: Region,
+) {
+  require is_permutation(a, b)
+
+  claim changes(a, minimum, spans_gap, region) == changes(b, minimum, spans_gap, region)
+
+  permutation_has_same_items(a, b)
+  thinness_ignores_order(a, b, minimum)
+  prove every above in a {
+    a.count(below => is_change(below, above, a, minimum, spans_gap, region))
+      == b.count(below => is_change(below, above, b, minimum, spans_gap, region))
+  } by {
+    prove every below in a { has_gap(below, above, a) == has_gap(below, above, b) }
+    prove every below in a {
+      are_neighbours(below, above, a, minimum) == are_neighbours(below, above, b, minimum)
+    }
+  }
+}
+
+// What's left of a column has the changes that the same layers should have in any order.
+pub proof fn remaining_is_right(column: [Layer], layers: [Layer], minimum: Depth) {
+  require logs.is_column(column), is_permutation(column, layers)
+
+  spec kept = remaining(column, column.size, minimum)
+
+  claim thin_count(column, minimum) == thin_count(layers, minimum)
+  claim every region: Region {
+    logs.column_changes(kept, region) == changes(layers, minimum, false, region)
+  } by {
+    remaining_changes(column, column.size, minimum, false, region)
+    changes_ignore_order(column, layers, minimum, false, region)
+  }
+
+  claim every region: Region {
+    logs.column_gap_changes(kept, region) == changes(layers, minimum, true, region)
+  } by {
+    remaining_changes(column, column.size, minimum, true, region)
+    changes_ignore_order(column, layers, minimum, true, region)
+  }
+
+  thinness_ignores_order(column, layers, minimum)
+}
+
+pub proof fn no_facies_is_added(column: [Layer], size: Int, minimum: Depth, limit: Int) {
+  require every layer in column { layer.facies < limit }
+
+  claim every layer in remaining(column, size, minimum) { layer.facies < limit }
+  decreases size
+
+  if size > 0 { no_facies_is_added(column, size - 1, minimum, limit) }
+}

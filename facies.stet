@@ -143,6 +143,24 @@ pub fn analyze(
     }
   }
 
+  // Whatever the minimum, none rests on a thin bed, or passes over a depth that wasn't recovered.
+  claim if succeeds {
+    every from, row in result.observed {
+      every to, count in row {
+        count == 0 or any well in wells {
+          thin.shows_succession(
+            logs.recovered(well.beds, scheme, lookup),
+            minimum.value,
+            false,
+            from,
+            to,
+          )
+        }
+      }
+    }
+  }
+
+  proof changes_are_successions(wells, scheme, lookup, minimum.value, false)
   proof zero_changes_nothing(wells, scheme, lookup)
   proof changes_are_contacts(wells, scheme, lookup)
   analyze_with(:broken, wells, scheme, lookup, minimum.value)
@@ -186,6 +204,25 @@ pub restricted fn analyze_across_gaps(
     }
   }
 
+  // That holds whatever the minimum, and none rests on a thin bed.
+  claim if succeeds {
+    every from, row in result.observed {
+      every to, count in row {
+        count == 0 or any well in wells {
+          thin.shows_succession(
+            logs.recovered(well.beds, scheme, lookup),
+            minimum.value,
+            true,
+            from,
+            to,
+          )
+        }
+      }
+    }
+  }
+
+  proof changes_are_successions(wells, scheme, lookup, minimum.value, false)
+  proof changes_are_successions(wells, scheme, lookup, minimum.value, true)
   proof zero_changes_nothing(wells, scheme, lookup)
   proof changes_go_upward(wells, scheme, lookup)
   analyze_with(:bridged, wells, scheme, lookup, minimum.value)

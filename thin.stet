@@ -1,6 +1,6 @@
 // Leaves the beds that are too thin to matter out of a column.
 
-part proofs/thin
+part proofs/thick, proofs/thin
 
 import ./logs { Depth, Layer, Region }
 
@@ -136,5 +136,55 @@ spec fn are_neighbours(below: Layer, above: Layer, layers: [Layer], minimum: Dep
 spec fn has_gap(below: Layer, above: Layer, layers: [Layer]) -> Bool {
   any layer in layers {
     above.base < layer.top <= below.top and every other in layers { other.base != layer.top }
+  }
+}
+
+// Whether every depth from a top down to a base is in some layer.
+pub spec fn is_recovered(top: Depth, base: Depth, layers: [Layer]) -> Bool {
+  every depth in top.units..base.units {
+    any layer in layers { layer.top.units <= depth < layer.base.units }
+  }
+}
+
+// The same, if they all have to be of one facies.
+spec fn is_all(facies: Int, top: Depth, base: Depth, layers: [Layer]) -> Bool {
+  every depth in top.units..base.units {
+    any layer in layers {
+      layer.facies == facies and layer.top.units <= depth < layer.base.units
+    }
+  }
+}
+
+// Whether a layer is part of an interval that's all of its facies, and at least the minimum thick.
+// This goes by depths and not by breaks, so that it shares no mistake with is_thin.
+pub spec fn is_thick(layer: Layer, layers: [Layer], minimum: Depth) -> Bool {
+  any high in layers {
+    any low in layers {
+      high.top <= layer.top
+        and layer.base <= low.base
+        and low.base.units - high.top.units >= minimum.units
+        and is_all(layer.facies, high.top, low.base, layers)
+    }
+  }
+}
+
+// Whether a thick layer of one facies lies above a thick layer of the other, and, unless a gap is
+// allowed, all of the core between them was recovered.
+pub spec fn shows_succession(
+  layers: [Layer],
+  minimum: Depth,
+  allows_gap: Bool,
+  from: Int,
+  to: Int,
+) -> Bool {
+  any below in layers {
+    any above in layers {
+      below.facies == from
+        and above.facies == to
+        and above.base <= below.top
+        and is_thick(below, layers, minimum)
+        and is_thick(above, layers, minimum)
+        and (allows_gap or is_recovered(above.base, below.top, layers))
+    }
   }
 }

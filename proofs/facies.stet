@@ -89,3 +89,68 @@ proof fn zero_changes_nothing(wells: [Well], scheme: [Text], lookup: readonly fn
     }
   }
 }
+
+proof fn changes_are_successions(
+  wells: [Well],
+  scheme: [Text],
+  lookup: readonly fn(Str) -> Meaning,
+  minimum: Depth,
+  spans_gap: Bool,
+) {
+  claim every from in 0..scheme.size {
+    every to in 0..scheme.size {
+      not is_sound_study(wells, scheme, lookup)
+        or thick_changes(wells, spans_gap, :cell(from, to), scheme, lookup, minimum) == 0
+        or any well in wells {
+          thin.shows_succession(
+            logs.recovered(well.beds, scheme, lookup),
+            minimum,
+            spans_gap,
+            from,
+            to,
+          )
+        }
+    }
+  } by {
+    if is_sound_study(wells, scheme, lookup) {
+      a_change_is_in_a_well(wells, from, to, scheme, lookup, minimum, spans_gap)
+    }
+  }
+}
+
+proof fn a_change_is_in_a_well(
+  wells: [Well],
+  from: Int,
+  to: Int,
+  scheme: [Text],
+  lookup: readonly fn(Str) -> Meaning,
+  minimum: Depth,
+  spans_gap: Bool,
+) {
+  require is_sound_study(wells, scheme, lookup)
+
+  claim thick_changes(wells, spans_gap, :cell(from, to), scheme, lookup, minimum) == 0
+    or any well in wells {
+      thin.shows_succession(logs.recovered(well.beds, scheme, lookup), minimum, spans_gap, from, to)
+    }
+
+  prove every well in wells {
+    thin.changes(logs.recovered(well.beds, scheme, lookup), minimum, spans_gap, :cell(from, to))
+        == 0
+      or thin.shows_succession(
+        logs.recovered(well.beds, scheme, lookup),
+        minimum,
+        spans_gap,
+        from,
+        to,
+      )
+  } by {
+    thin.a_change_is_a_succession(
+      logs.recovered(well.beds, scheme, lookup),
+      minimum,
+      spans_gap,
+      from,
+      to,
+    )
+  }
+}

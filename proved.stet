@@ -1,15 +1,21 @@
 // A function that takes a lookup is proved for the lookups that it's given. These calls give it one
 // that reads an arbitrary table, which covers any lookup that always answers the same for one code.
-import ./facies { Analysis, Meaning, Well }
+import ./facies { Analysis, Meaning, MinThickness, Well }
 
-pub fn analyze_by_table(wells: [Well], scheme: [Text], meanings: Map<Text, Meaning>) -> Analysis {
-  facies.analyze(wells, scheme, code => meanings.get(code) else :unknown)
+pub fn analyze_by_table(
+  wells: [Well],
+  scheme: [Text],
+  meanings: Map<Text, Meaning>,
+  minimum: MinThickness,
+) -> Analysis {
+  facies.analyze(wells, scheme, code => meanings.get(code) else :unknown, minimum)
 }
 
 pub fn analyze_across_gaps_by_table(
   wells: [Well],
   scheme: [Text],
   meanings: Map<Text, Meaning>,
+  minimum: MinThickness,
 ) -> Analysis {
-  facies.analyze_across_gaps(wells, scheme, code => meanings.get(code) else :unknown)
+  facies.analyze_across_gaps(wells, scheme, code => meanings.get(code) else :unknown, minimum)
 }

@@ -44,14 +44,14 @@ cp "$package/package.stet" .
 stet add "$package" lab/facies
 
 # Writes a program that prints how many transitions the function $1 finds in a core with one gap.
-# It tests them for order too.
+# It tests them for order too. Any $2 follows the function's other arguments.
 write_program() {
   cat > src/main.stet <<END
 import lab/facies { Bed, Well }
 
 fn main() {
   beds = [Bed { top: 1, base: 2, code: "mud" }, Bed { top: 3, base: 4, code: "sand" }]
-  analysis = facies.$1([Well { name: "A-1", beds }], ["sand", "mud"], code => :facies(code))
+  analysis = facies.$1([Well { name: "A-1", beds }], ["sand", "mud"], code => :facies(code)$2)
   _ = facies.typical_succession(facies.test_order(analysis, 0.05), "sand")
   Console.print("{analysis.total}")
 }
@@ -71,24 +71,54 @@ expect_refusal() {
   grep "$1" report || { cat report; exit 1; }
 }
 
+minimum=', facies.MinThickness(0.5)'
 write_program analyze_across_gaps
+expect_total 1
+write_program analyze_across_gaps "$minimum"
 expect_total 1
 
 cp package.stet unlimited
 for banned in 'lab/facies.analyze_across_gaps' 'other opt-outs'; do
   { cat unlimited; printf 'limits src/main.stet\n  nobody may use %s\n' "$banned"; } > package.stet
-  expect_refusal 'over-limits.*analyze_across_gaps'
+  for more in '' "$minimum"; do
+    write_program analyze_across_gaps "$more"
+    expect_refusal 'over-limits.*analyze_across_gaps'
+  done
+
+  # It can still give a minimum.
+  write_program analyze "$minimum"
+  expect_total 0
 done
 
 write_program analyze
 expect_total 0
 
-# Nor can it go round the ban, by the code that the two functions share.
+# A program that gives no minimum has only these two failures to list or to match.
+cat > src/main.stet <<END
+import lab/facies { Analysis, BadLog, RepeatedFacies }
+
+fn analysis() -> Analysis fails RepeatedFacies | BadLog { facies.analyze([], [], _ => :unknown) }
+
+fn main() {
+  total = analysis().total catch e {
+    match e { RepeatedFacies(_) => -1; BadLog(_) => -2 }
+  }
+
+  Console.print("{total}")
+}
+END
+expect_total 0
+
+# A minimum can't be made without its check.
+write_program analyze ', facies.MinThickness { value: -1 }'
+expect_refusal 'error.*MinThickness'
+
+# An importer can't go round the ban, by the code that the two functions share.
 write_program analyze_with
 expect_refusal 'not-public.*analyze_with'
 printf 'import lab/facies/chain\n\nfn main() { _ = chain.transitions([], :bridged) }\n' > src/main.stet
 expect_refusal 'not-listed.*chain'
-printf 'import lab/facies/proved\n\nfn main() { _ = proved.analyze_across_gaps_by_table([], [], Map()) }\n' \
+printf 'import lab/facies\nimport lab/facies/proved\n\nfn main() { _ = proved.analyze_across_gaps_by_table([], [], Map(), facies.MinThickness(0)) }\n' \
   > src/main.stet
 expect_refusal 'not-listed.*proved'
 

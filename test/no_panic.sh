@@ -21,6 +21,9 @@ fn main() {
   wells = [Well { name: "A-1", beds }]
   broken = facies.analyze(wells, ["sand", "mud"], code => :facies(code))
   bridged = facies.analyze_across_gaps(wells, ["sand", "mud"], code => :facies(code))
+  minimum = facies.MinThickness(0.5)
+  _ = facies.analyze(wells, ["sand", "mud"], code => :facies(code), minimum)
+  _ = facies.analyze_across_gaps(wells, ["sand", "mud"], code => :facies(code), minimum)
   succession = facies.typical_succession(facies.test_order(bridged, 0.05), "sand")
   Console.print("{broken.total} {bridged.total} {succession.facies}")
 }

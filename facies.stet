@@ -254,10 +254,6 @@ fn analyze_with(
   check_scheme(scheme)
   var found = List<chain.Transition>(), left_out = List<logs.Layer>()
   for at, well in wells {
-    invariant every step in found {
-      step.from != step.to and step.from < scheme.size and step.to < scheme.size
-    }
-
     invariant every region: Region {
       chain.unbroken(found, region)
         == thick_changes(wells[..at], false, region, scheme, lookup, minimum)

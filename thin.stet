@@ -26,6 +26,7 @@ pub fn leave_out(
   are_thin = find_thin(column, minimum)
   var kept = List<Layer>()
   for at, layer in column {
+    // This is the loop's whole job, though the prover can find it unaided.
     invariant kept == remaining(column, at, minimum)
     invariant left_out.size
       == (old left_out).size + column[..at].count(each => is_thin(each, column, minimum))
@@ -62,7 +63,6 @@ fn find_thin(column: [Layer], minimum: Depth) -> List<Bool> {
     // The run began at the first layer that has no answer yet. Two depths can be further apart than
     // a Depth can hold.
     thickness = i128(column[are_thin.size].base.units) - layer.top.units
-    proof run_is_measured_whole(column, are_thin.size, at, minimum)
     are_thin.grow_to(at + 1, thickness < minimum.units)
   }
 

@@ -93,11 +93,7 @@ proof fn layers_are_recovered(beds: [Bed], scheme: [Text], lookup: readonly fn(S
   claim layers_of(beds, scheme, lookup) == recovered(beds, scheme, lookup)
   decreases beds.size
 
-  if beds.size >= 1 {
-    spec lower = beds[..beds.size - 1]
-    prove beds == lower + [beds[beds.size - 1]]
-    layers_are_recovered(lower, scheme, lookup)
-  }
+  if beds.size >= 1 { layers_are_recovered(beds[..beds.size - 1], scheme, lookup) }
 }
 
 proof fn recovery_ignores_order(

@@ -62,7 +62,6 @@ proof fn what_remains_is_thick(layer: Layer, layers: [Layer], minimum: Depth) {
 
   run_goes_up(layer, layers)
   run_goes_down(layer, layers)
-  prove is_all(layer.facies, top_of_run(layer, layers).top, base_of_run(layer, layers).base, layers)
 }
 
 proof fn no_gap_is_recovered(below: Layer, above: Layer, layers: [Layer]) {
@@ -100,12 +99,5 @@ pub proof fn a_change_is_a_succession(
     }
   } by {
     no_gap_is_recovered(below, above, layers)
-  }
-
-  if not shows_succession(layers, minimum, spans_gap, from, to) {
-    prove every above in layers {
-      layers.count(below => is_change(below, above, layers, minimum, spans_gap, :cell(from, to)))
-        == 0
-    }
   }
 }

@@ -25,47 +25,6 @@ pub proof fn nothing_goes_at_zero(column: [Layer], size: Int) {
   if size > 0 { nothing_goes_at_zero(column, size - 1) }
 }
 
-// In a column, a layer can only touch the ones next to it.
-proof fn breaks_are_local(column: [Layer], at: Int) {
-  require logs.is_column(column), 0 <= at < column.size
-
-  claim has_break_above(column[at], column)
-    == (at + 1 == column.size or not continues(column[at], column[at + 1]))
-  claim has_break_below(column[at], column)
-    == (at == 0 or not continues(column[at - 1], column[at]))
-}
-
-proof fn run_is_measured_whole(column: [Layer], first: Int, last: Int, minimum: Depth) {
-  require logs.is_column(column), 0 <= first <= last < column.size
-  require every at in first..last { continues(column[at], column[at + 1]) }
-  require first == 0 or not continues(column[first - 1], column[first])
-  require last + 1 == column.size or not continues(column[last], column[last + 1])
-
-  claim every at in first..last + 1 {
-    is_thin(column[at], column, minimum)
-      == (column[first].base.units - column[last].top.units < minimum.units)
-  } by {
-    breaks_are_local(column, first)
-    breaks_are_local(column, last)
-    prove column[last].top <= column[at].top and column[at].base <= column[first].base
-    prove every i, high in column {
-      if high.top <= column[at].top and has_break_above(high, column) {
-        high.top <= column[last].top
-      }
-    } by {
-      breaks_are_local(column, i)
-    }
-
-    prove every i, low in column {
-      if column[at].base <= low.base and has_break_below(low, column) {
-        column[first].base <= low.base
-      }
-    } by {
-      breaks_are_local(column, i)
-    }
-  }
-}
-
 // The position of the highest thick layer among a column's lowest, or -1 if they're all thin.
 spec fn highest_thick(column: [Layer], size: Int, minimum: Depth) -> Int {
   claim if 0 <= size <= column.size {
@@ -94,16 +53,6 @@ proof fn gaps_are_local(column: [Layer], first: Int, last: Int) {
   require logs.is_column(column), 0 <= first < last < column.size
 
   claim has_gap(column[first], column[last], column) == not all_touch(column, first, last)
-
-  prove every at in first..last {
-    (column[at].top != column[at + 1].base)
-      == (column[last].base < column[at].top <= column[first].top
-        and every other in column { other.base != column[at].top })
-  }
-
-  prove every at, layer in column {
-    if column[last].base < layer.top <= column[first].top { first <= at < last }
-  }
 }
 
 // The highest layer that remains is the highest thick one, stretched up to the first gap.
@@ -146,10 +95,6 @@ proof fn follows_highest_thick(
 
   spec highest = highest_thick(column, at, minimum)
   highest_remaining(column, at, minimum)
-  prove every i, below in column {
-    are_neighbours(below, above, column, minimum)
-      == (i == highest and not is_thin(above, column, minimum))
-  }
 
   if highest >= 0 {
     gaps_are_local(column, highest, at)
@@ -170,21 +115,6 @@ spec fn column_changes(column: [Layer], spans_gap: Bool, region: Region) -> Int 
   }
 }
 
-proof fn one_more_layer(column: [Layer], at: Int, minimum: Depth, spans_gap: Bool, region: Region) {
-  require 0 <= at < column.size
-
-  spec above = column[at]
-  spec kept = remaining(column, at, minimum)
-
-  claim column_changes(remaining(column, at + 1, minimum), spans_gap, region)
-    == column_changes(kept, spans_gap, region) + Int(
-      not is_thin(above, column, minimum)
-        and kept.last() is some(layer)
-        and (layer.top != above.base) == spans_gap
-        and region.has_change(layer.facies, above.facies)
-    )
-}
-
 proof fn remaining_changes(
   column: [Layer],
   size: Int,
@@ -202,7 +132,6 @@ proof fn remaining_changes(
   if size > 0 {
     remaining_changes(column, size - 1, minimum, spans_gap, region)
     follows_highest_thick(column, size - 1, minimum, spans_gap, region)
-    one_more_layer(column, size - 1, minimum, spans_gap, region)
   }
 }
 
@@ -213,10 +142,6 @@ proof fn thinness_ignores_order(a: [Layer], b: [Layer], minimum: Depth) {
   claim thin_count(a, minimum) == thin_count(b, minimum)
 
   permutation_has_same_items(a, b)
-  prove every layer in a {
-    has_break_above(layer, a) == has_break_above(layer, b)
-      and has_break_below(layer, a) == has_break_below(layer, b)
-  }
 }
 
 proof fn changes_ignore_order(
@@ -261,6 +186,8 @@ pub proof fn remaining_is_right(column: [Layer], layers: [Layer], minimum: Depth
     logs.column_gap_changes(kept, region) == changes(layers, minimum, true, region)
   } by {
     remaining_changes(column, column.size, minimum, true, region)
+
+    // This carries the count over from the sorted column, just as above.
     changes_ignore_order(column, layers, minimum, true, region)
   }
 

@@ -2,8 +2,8 @@
 
 A Stet package that builds embedded Markov transition matrices from logged facies successions. It
 merges successive beds of one facies, counts upward transitions in one or more wells, and compares
-them with chance. Lost core breaks the chain. It then tests whether the order is real, and finds the
-typical succession.
+them with chance. Lost core breaks the chain, and beds that are too thin to matter can be left out.
+It then tests whether the order is real, and finds the typical succession.
 
 Add it to your project with `stet add PATH_TO_THIS_FOLDER lab/facies`.
 
@@ -59,10 +59,42 @@ Each matrix is indexed as `[from][to]`, where `from` is the facies below.
 | `probability_differences` | Observed less expected probabilities |
 | `total` | The number of transitions counted |
 | `across_gaps` | How many of those span lost core |
+| `beds_left_out` | How many logged beds were thinner than the minimum, in all of the wells together, or 0 if there's no minimum |
 
 The expected counts are fitted in floats, so a difference that should be zero can come out as 2e-16,
 or print as -0.00. Random successions show large differences too, so to pick out the transitions
 that beat chance, use the test for order.
+
+## Leaving out thin beds
+One logger records every mud drape in a sand, and another doesn't. To compare their wells, give
+either kind of analysis a minimum thickness, in the logs' own unit.
+
+```stet
+beds: List<Bed> = [
+  Bed { top: 8.0, base: 10.0, code: "Fm" },
+  Bed { top: 10.0, base: 10.8, code: "Sr" },
+  Bed { top: 10.8, base: 10.82, code: "Fm" },  // A drape
+  Bed { top: 10.82, base: 12.0, code: "St" },
+]
+
+minimum = facies.MinThickness(0.05)
+analysis = facies.analyze([Well { name: "A-2", beds }], ["sand", "mud"], meaning_of, minimum)
+Console.print("{analysis.observed}")  // [[0, 1], [0, 0]], and not [[0, 2], [1, 0]]
+Console.print("{analysis.beds_left_out}")  // 1
+```
+
+- A bed that's thinner than the minimum is left out, and what lies below and above it are taken to
+  touch. If those have the same facies they merge, and otherwise that's one transition. Exactly the
+  minimum is thick enough.
+- Successive touching beds of one facies are measured together, even under different codes. They're
+  measured once, on the log as given, so thin beds don't add up because something between them went.
+- Several thin beds in a row all go, and so does one at the top or base of a well.
+- **Lost core is never left out, however thin.** It still breaks the chain, or counts in
+  `across_gaps`, and isn't counted in `beds_left_out`.
+- Thin beds are checked like any others, so one can still get its log refused.
+
+`MinThickness` takes a `Depth`, and fails with `NegativeMinimum`, which names it, if it's below zero.
+The result can be tested for order like any other.
 
 ## Testing for order
 `facies.test_order` takes an analysis and a significance level. It fails with `BadLevel` unless the
@@ -77,6 +109,9 @@ succession = facies.typical_succession(order, "sand")
 Console.print(succession.facies.join(", "))
 if succession.returns_to is some(name) { Console.print("and back to {name}") }
 ```
+
+A probability is compared with the level as it's reported, with no tolerance. So one that equals the
+level but for rounding, as a tail probability of 1/16 does at 0.0625, may fall on either side of it.
 
 A cell is *possible* if its expected count is above zero.
 
@@ -110,8 +145,8 @@ isn't in the scheme.
 ## Counting across lost core
 `facies.analyze_across_gaps` takes the same arguments, and treats the beds on either side of a gap
 as if they touched. Those transitions were never seen, so it's a marked option. To ban it, put this
-in your package.stet. A ban on `other opt-outs` covers it too. Neither stops you from testing for
-order.
+in your package.stet. A ban on `other opt-outs` covers it too. Neither stops you from giving a
+minimum thickness, or from testing for order.
 
 ```
 limits src/main.stet
@@ -121,21 +156,29 @@ limits src/main.stet
 ## What's proved
 These are proved for any lookup that always answers the same for one code.
 - A call doesn't panic, unless your lookup does or memory runs out. You can call the package from a
-  file that says `must not panic`. `stet add` checks this proof, so it may take half a minute.
+  file that says `must not panic`. `stet add` checks this proof, so it may take a minute.
 - Every matrix of an analysis has a row and a column for each facies, and zeros on its diagonal.
-- Without the option, each cell counts exactly the places where a recovered bed of one facies lies
-  directly on a bed of the other, in one well. So no transition spans missing core, and the total is
-  the number of facies changes within recovered stretches.
-- With the option, each cell also counts exactly the places where a recovered bed of one facies lies
-  above a bed of the other with only lost core between them, however thick, in one well.
-  `across_gaps` is the number of those places, and the total grows by just that much.
+- With a minimum thickness of zero, no bed is left out.
+  - Without the option, each cell then counts exactly the places where a recovered bed of one facies
+    lies directly on a bed of the other, in one well. So no transition spans missing core, and the
+    total is the number of facies changes within recovered stretches.
+  - With the option, each cell also counts exactly the places where a recovered bed of one facies
+    lies above a bed of the other with only lost core between them, however thick, in one well.
+    `across_gaps` is the number of those places, and the total grows by just that much.
+- With any minimum, the same holds of the beds that remain. Each cell counts exactly the places
+  where a thick enough bed of one facies lies above a thick enough bed of the other, with nothing
+  between them but thin beds, and lost core only with the option. So no thin bed takes part in a
+  transition, and no minimum hides a gap. `across_gaps` is the number of those places that have lost
+  core, and `beds_left_out` is the number of recovered beds that are too thin.
+- A minimum is refused exactly when it's negative, and the failure gives it.
 - Each probability is its count's share of the row, and a row sums to one, within 1e-13 times the
   number of facies. A facies with no transitions out of it has a row of zeros.
 - The expected counts are finite and not negative. That they're the right ones is only tested.
 - Each difference is finite, and is the observed count less the expected one. Each difference in
   probability is that divided by the row's observed total, or zero if the row has no transitions.
 - An analysis fails exactly when one of the problems above is there. The failure names one that
-  really is there, with its well and its bed, or with the facies that's repeated.
+  really is there, with its well and its bed, or with the facies that's repeated. That's so
+  whatever the minimum.
 - A test for order fails exactly when the level is bad. Otherwise it reports the level, and the
   analysis's scheme and `across_gaps`.
 - The verdict is ordered exactly when the reported p-value is at or below the level, and untestable
@@ -167,7 +210,10 @@ These are proved for any lookup that always answers the same for one code.
 - That no figure of a test for order is infinite or NaN, with up to a billion transitions in a cell.
 - The order of preferred transitions that tie, that none is listed twice, and that the margin of
   0.25 leaves none out. In theory, a tail probability below 0.5 takes a margin of more than 0.3.
+- That giving no minimum thickness is the same as giving zero.
 - The wording of a failure's message.
 - That a ban stops a program from being built, and that nothing else that's public goes round it.
-- Speed. test/large.stet analyzes a million beds of a hundred facies three times, in about a
-  second. It fails if testing them for order takes more than a second.
+- Speed. test/large.stet analyzes a million beds of a hundred facies twelve times, in about two
+  seconds. It fails if testing them for order takes more than a second, or if an analysis with a
+  minimum takes a second more than twice as long as one without. Timed by hand, a minimum adds a
+  tenth to a quarter.

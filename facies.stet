@@ -30,7 +30,7 @@ RepeatedFacies is Shown {
 }
 
 // How thick a bed has to be to count, in the logs' own unit. It's checked when it's made, and not
-// by an analysis, so a caller who gives none has no failure of its to handle.
+// by an analysis, so a caller who gives none never has to handle NegativeMinimum.
 pub type MinThickness { pub readonly value: Depth }
   claim @value >= 0
 

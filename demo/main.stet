@@ -90,7 +90,12 @@ fn main() {
   Console.print("{analysis.total} transitions were seen in recovered core.")
 
   bridged = facies.analyze_across_gaps(wells(), scheme, meaning_of)
-  Console.print("Counting across lost core would add {bridged.across_gaps}.\n")
+  Console.print("Counting across lost core would add {bridged.across_gaps}.")
+
+  thick = facies.analyze(wells(), scheme, meaning_of, facies.MinThickness(0.5))
+  Console.print(
+    "Without the {thick.beds_left_out} beds under 0.5 thick, there are {thick.total}.\n"
+  )
 
   print_order(facies.test_order(analysis, 0.1))
 }

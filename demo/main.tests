@@ -14,6 +14,7 @@ test "the demo prints the transitions that its cores show, and their order" {
     coal           1     0    0     0
     """)
   expect printed.contains("12 transitions were seen") and printed.contains("would add 2.")
+  expect printed.contains("Without the 2 beds under 0.5 thick, there are 10.")
   expect printed.contains("""
     At a level of 0.1, the succession is ordered.
     Chi-square is 17.98 on 5 degrees of freedom, and p is 0.0030.

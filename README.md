@@ -155,44 +155,45 @@ limits src/main.stet
 
 ## What's proved
 These are proved for any lookup that always answers the same for one code.
+
+**Refusals and panics**
 - A call doesn't panic, unless your lookup does or memory runs out. You can call the package from a
   file that says `must not panic`. `stet add` checks this proof, so it may take a minute.
+- An analysis fails exactly when it has one of the problems under "What goes in", whatever the
+  minimum. The failure names a real one, with its well and bed, or with the repeated facies.
+- A minimum is refused exactly when it's negative, a level when it isn't above 0 and below 0.5, and
+  the start of a succession when it's outside the scheme. A refused minimum or start is named.
+
+**The counts.** A bed is *thin* if it's thinner than the minimum, when measured together with the
+touching beds of its facies. Beds on either side of lost core are measured apart, in both kinds of
+analysis. With a minimum of zero no bed is thin. That giving none is the same is only tested.
 - Every matrix of an analysis has a row and a column for each facies, and zeros on its diagonal.
-- With a minimum thickness of zero, no bed is left out.
-  - Without the option, each cell then counts exactly the places where a recovered bed of one facies
-    lies directly on a bed of the other, in one well. So no transition spans missing core, and the
-    total is the number of facies changes within recovered stretches.
-  - With the option, each cell also counts exactly the places where a recovered bed of one facies
-    lies above a bed of the other with only lost core between them, however thick, in one well.
-    `across_gaps` is the number of those places, and the total grows by just that much.
-- With any minimum, the same holds of the beds that remain. Each cell counts exactly the places
-  where a thick enough bed of one facies lies above a thick enough bed of the other, with nothing
-  between them but thin beds, and lost core only with the option. So no thin bed takes part in a
-  transition, and no minimum hides a gap. `across_gaps` is the number of those places that have lost
-  core, and `beds_left_out` is the number of recovered beds that are too thin.
-- A minimum is refused exactly when it's negative, and the failure gives it.
+- In `analyze`, each cell counts exactly the places in a well where a bed of one facies lies on a
+  bed of the other, directly or with only thin beds between them, and neither is thin. So no
+  transition uses a thin bed, spans lost core or joins two wells.
+- `analyze_across_gaps` also counts exactly the places that have lost core between the two beds,
+  however thick, and nothing else but thin beds. `across_gaps` is the number of those.
+- `total` is the sum of the cells, and `beds_left_out` is the number of thin beds.
 - Each probability is its count's share of the row, and a row sums to one, within 1e-13 times the
   number of facies. A facies with no transitions out of it has a row of zeros.
-- The expected counts are finite and not negative. That they're the right ones is only tested.
+
+**The comparison with chance.** That the expected counts, p-values and other statistics are the right
+ones is only tested. These rules are proved of the figures as they're reported.
+- The expected counts are finite and not negative.
 - Each difference is finite, and is the observed count less the expected one. Each difference in
   probability is that divided by the row's observed total, or zero if the row has no transitions.
-- An analysis fails exactly when one of the problems above is there. The failure names one that
-  really is there, with its well and its bed, or with the facies that's repeated. That's so
-  whatever the minimum.
-- A test for order fails exactly when the level is bad. Otherwise it reports the level, and the
-  analysis's scheme and `across_gaps`.
-- The verdict is ordered exactly when the reported p-value is at or below the level, and untestable
-  exactly when the reported degrees of freedom are 0. Nothing is preferred unless it's ordered.
-- If it's ordered, the preferred transitions are the cells whose reported tail probability is at or
-  below the level, and whose count beats the expected one by more than 0.25. Each has its own cell's
-  names and figures, and the most often observed comes first. The margin is checked on every call,
-  so that rounding can never make a transition preferred.
-- No p-value or tail probability is below 0 or above 1. Each is clamped to that range, since
-  rounding can overshoot it. That none is NaN is only tested.
+- A test for order reports your level, and the analysis's scheme and `across_gaps`.
+- No p-value or tail probability is below 0 or above 1, since each is clamped to that range. That
+  none is NaN is only tested.
+- The verdict is ordered exactly when the p-value is at or below the level, and untestable exactly
+  when the degrees of freedom are 0. Nothing is preferred unless it's ordered.
+- If it's ordered, the preferred transitions are the cells whose tail probability is at or below the
+  level, and whose count beats the expected one by more than 0.25. Each has its own cell's names and
+  figures, and the most often observed comes first. That margin is checked on every call, to keep out
+  a cell that's above chance only by rounding. How large the rounding gets is only tested.
 - A typical succession begins where you asked, takes the first listed preferred transition at each
-  step, and lists no facies twice. It always ends, just where it should, and `returns_to` is where
-  its next step would lead. It fails exactly when the name is outside the scheme, and gives the
-  name.
+  step, and lists no facies twice. It always ends, and only when there's no next step or that step
+  leads to a facies that it has listed, which `returns_to` then names.
 
 ## What's only tested
 - The values of the expected counts off the diagonal, which both kinds of difference depend on. They

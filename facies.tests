@@ -1,6 +1,8 @@
-import ./fixtures { bed, lookup, scheme, stacked, well }
+import ./fixtures { bed, lookup, named_apart, scheme, stacked, well }
 
-fn analysis_of(columns: [Str]) -> Analysis { analyze(columns.map(stacked), scheme, lookup) }
+fn analysis_of(columns: [Str]) -> Analysis {
+  analyze(named_apart(columns.map(stacked)), scheme, lookup)
+}
 
 test "transitions are counted upward" {
   analysis = analysis_of(["SZMCSZS"])
@@ -45,7 +47,7 @@ test "a scheme that lists a facies twice is refused" {
 }
 
 test "the option counts one transition across each gap, and says how many" {
-  wells = [stacked("SZ M- -CS"), stacked("-S M-")]
+  wells = named_apart([stacked("SZ M- -CS"), stacked("-S M-")])
   analysis = analyze_across_gaps(wells, scheme, lookup)
   expect analysis.observed == [[0, 1, 1, 0], [0, 0, 1, 0], [0, 0, 0, 1], [1, 0, 0, 0]]
   expect analysis.total == 5 and analysis.across_gaps == 3

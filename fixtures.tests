@@ -32,6 +32,11 @@ pub fn stacked(codes: Str) -> Well {
   well(beds)
 }
 
+// Gives each well a name of its own, so that they may log the same depths.
+pub fn named_apart(wells: [Well]) -> List<Well> {
+  List.filled_by(wells.size, at => Well { name: "W-{at}", beds: wells[at].beds })
+}
+
 // Analyzes a two-bed well for each transition of a matrix. The scheme is A, B, C and so on.
 pub fn analysis_with(counts: [List<Int>]) -> Analysis {
   names = List.filled_by(counts.size, at => "{Char(u8('A' + at))}")
@@ -40,7 +45,7 @@ pub fn analysis_with(counts: [List<Int>]) -> Analysis {
     for to, count in row { wells.grow_by(count, stacked(names[from] + names[to])) }
   }
 
-  facies.analyze(wells, names, code => :facies(code))
+  facies.analyze(named_apart(wells), names, code => :facies(code))
 }
 
 // The counts of some studies, whose figures the owner gave.

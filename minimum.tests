@@ -1,6 +1,6 @@
 // Tries a minimum thickness as a caller would, beginning with the owner's cases.
 import ./facies { Analysis, BadLog, Bed, Depth, Meaning, MinThickness, NegativeMinimum, Well }
-import ./fixtures { bed, well }
+import ./fixtures { bed, named_apart, well }
 
 const scheme: List<Text> = ["sand", "mud", "coal"]
 const no_counts: List<List<Int>> = [[0, 0, 0], [0, 0, 0], [0, 0, 0]]
@@ -80,7 +80,7 @@ test "touching beds of one facies are measured together" {
 }
 
 test "thin beds go from the ends of wells, even if that leaves nothing" {
-  wells = [logged("C 0.01, St 1, Fm 0.03"), logged("Fm 0.03, C 1, St 1")]
+  wells = named_apart([logged("C 0.01, St 1, Fm 0.03"), logged("Fm 0.03, C 1, St 1")])
   ends = facies.analyze(wells, scheme, lookup, MinThickness(0.05))
   expect ends.observed == [[0, 0, 0], [0, 0, 0], [1, 0, 0]] and ends.beds_left_out == 3
 

@@ -2,7 +2,7 @@
 import random
 import ./chance
 import ./facies { Analysis, Bed, Depth, MinThickness, Well }
-import ./fixtures { bed, lookup, scheme }
+import ./fixtures { bed, lookup, named_apart, scheme }
 
 // A piece of core, with the code that it's logged under and its row in the scheme.
 table Piece  | code: Str? | row: Int? {
@@ -36,6 +36,10 @@ fn logged(core: Core, seed: u64) -> Well {
   var rng = random.new(seed)
   rng.shuffle(edit beds)
   Well { name: "model", beds }
+}
+
+fn all_logged(cores: [Core], seed: u64) -> List<Well> {
+  named_apart(cores.map(core => logged(core, seed)))
 }
 
 // Splits a core into its recovered stretches.
@@ -88,7 +92,7 @@ fn expect_consistent(analysis: Analysis) {
 }
 
 test "the counts are the changes within recovered stretches" (cores: List<Core>, seed: u64) {
-  analysis = facies.analyze(cores.map(core => logged(core, seed)), scheme, lookup)
+  analysis = facies.analyze(all_logged(cores, seed), scheme, lookup)
   expect analysis.observed == plain_counts(cores.flat_map(stretches))
   expect analysis.across_gaps == 0
   expect_consistent(analysis)
@@ -98,7 +102,7 @@ test "the option joins a well's stretches, and reports what that added" (
   cores: List<Core>,
   seed: u64,
 ) {
-  analysis = facies.analyze_across_gaps(cores.map(core => logged(core, seed)), scheme, lookup)
+  analysis = facies.analyze_across_gaps(all_logged(cores, seed), scheme, lookup)
   expect analysis.observed == plain_counts(cores.map(core => stretches(core).flat_map(s => s)))
 
   within_stretches = plain_counts(cores.flat_map(stretches)).sum(row => row.sum())
@@ -125,7 +129,7 @@ fn without_thin(core: Core, minimum: Depth) -> Core {
 }
 
 fn expect_as_by_hand(cores: [Core], minimum: Depth, seed: u64) {
-  wells = cores.map(core => logged(core, seed))
+  wells = all_logged(cores, seed)
   edited = cores.map(core => without_thin(core, minimum))
   left_out = cores.sum(core => core.size) - edited.sum(core => core.size)
 
@@ -155,7 +159,7 @@ test "so it does when every bed is near the minimum" (pieces: List<(Piece, u8)>,
 }
 
 test "a minimum of zero changes nothing" (cores: List<Core>, seed: u64) {
-  wells = cores.map(core => logged(core, seed))
+  wells = all_logged(cores, seed)
   broken = facies.analyze(wells, scheme, lookup)
   expect facies.analyze(wells, scheme, lookup, MinThickness(0)) == broken
 

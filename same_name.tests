@@ -1,0 +1,68 @@
+// Tries wells that share a name as a caller would, beginning with the owner's cases.
+import ./facies { Analysis, BadLog, Bed, Depth, MinThickness, Well }
+import ./fixtures { bed, lookup, well }
+
+const scheme: List<Text> = ["sand", "mud", "coal"]
+
+const lower_core: List<Bed> = [bed(13, 14, "S"), bed(12, 13, "M")]
+const upper_core: List<Bed> = [bed(11, 12, "C"), bed(10, 11, "S")]
+
+fn either_analysis(wells: [Well], minimum: Depth = 0) -> Analysis {
+  if each(false, true) {
+    facies.analyze_across_gaps(wells, scheme, lookup, MinThickness(minimum))
+  } else {
+    facies.analyze(wells, scheme, lookup, MinThickness(minimum))
+  }
+}
+
+fn refusal_of(wells: [Well], minimum: Depth = 0) -> Text {
+  _ = either_analysis(wells, minimum) catch e { return "{e}" }
+  "accepted"
+}
+
+test "a log that shows no order is refused if it's given twice" {
+  log = well(lower_core + upper_core)
+  once = either_analysis([log])
+  order = facies.test_order(once, 0.05)
+  expect once.total == 3 and order.verdict is :not_shown and order.p_value.to_fixed(4) == "0.0833"
+  expect either_analysis([log, log]) fails BadLog { well: "A-1", reason: :overlaps(_), .. }
+}
+
+test "wells whose names differ at all are never compared" {
+  log = well(lower_core + upper_core)
+  analysis = either_analysis([log, Well { ..log, name: each("A-2", "a-1", "A-1 ", "") }])
+  expect analysis.observed == [[0, 2, 0], [0, 0, 2], [2, 0, 0]]
+
+  order = facies.test_order(analysis, 0.05)
+  expect order.verdict is :ordered and order.p_value.to_fixed(4) == "0.0143"
+}
+
+test "two cores of one well may touch, and each is its own chain" {
+  analysis = either_analysis([well(lower_core), well(upper_core)])
+  expect analysis.observed == [[0, 1, 0], [0, 0, 0], [1, 0, 0]]
+  expect analysis.total == 2 and analysis.across_gaps == 0
+}
+
+test "the least overlap is refused and named, however the wells are listed" {
+  wells = [
+    well(lower_core),
+    Well { name: "B-2", beds: lower_core + upper_core },
+    well([bed(11, 12.000001, "C"), bed(10, 11, "S")]),
+  ]
+
+  expect refusal_of(each(wells, wells.reversed()))
+    == `in well A-1, bed "C" from 11 to 12.000001 overlaps bed "M" from 12 to 13`
+}
+
+test "a thin bed or logged lost core can't overlap another core of its well" {
+  code = each("M", "-")
+  expect refusal_of([well([bed(10, 12, "S")]), well([bed(11, 11.01, code)])], 0.05)
+    == "in well A-1, bed \"S\" from 10 to 12 overlaps bed \"{code}\" from 11 to 11.01"
+}
+
+test "one core may fill the depths that another didn't log" {
+  wells = [well([bed(13, 14, "S"), bed(10, 11, "M")]), well([bed(11, 13, "C")])]
+  expect facies.analyze(wells, scheme, lookup).total == 0
+  expect facies.analyze_across_gaps(wells, scheme, lookup).observed
+    == [[0, 1, 0], [0, 0, 0], [0, 0, 0]]
+}

@@ -122,6 +122,9 @@ pub fn analyze(
     any well in wells { logs.is_problem_of(problem, well, scheme, lookup) }
   }
 
+  // No core is counted twice, however a well's log is split up or repeated.
+  claim if succeeds { logs_each_depth_once(wells) }
+
   claim if succeeds { result.facies == scheme and result.across_gaps == 0 }
   claim if succeeds {
     counts_thick_beds(result, :broken, wells, scheme, lookup, minimum.value)
@@ -182,6 +185,7 @@ pub restricted fn analyze_across_gaps(
     any well in wells { logs.is_problem_of(problem, well, scheme, lookup) }
   }
 
+  claim if succeeds { logs_each_depth_once(wells) }
   claim if succeeds { result.facies == scheme }
   claim if succeeds {
     counts_thick_beds(result, :bridged, wells, scheme, lookup, minimum.value)
@@ -377,6 +381,18 @@ fn check_scheme(scheme: [Text]) {
 
 spec fn is_sound_study(wells: [Well], scheme: [Text], lookup: readonly fn(Str) -> Meaning) -> Bool {
   has_no_repeats(scheme) and every well in wells { logs.is_sound(well, scheme, lookup) }
+}
+
+// This goes by depths and not by pairs of beds, so that it shares no mistake with is_sound_study.
+spec fn logs_each_depth_once(wells: [Well]) -> Bool {
+  every name: Text, depth: Depth { times_logged(depth, name, wells) <= 1 }
+}
+
+// The number of beds that cover a depth, in all of the wells of one name.
+spec fn times_logged(depth: Depth, name: Text, wells: [Well]) -> Int {
+  wells.sum(well => {
+    if well.name == name { well.beds.count(bed => bed.top <= depth < bed.base) } else { 0 }
+  })
 }
 
 spec fn has_no_repeats(scheme: [Text]) -> Bool {

@@ -1,18 +1,22 @@
 // Tries wells that share a name as a caller would, beginning with the owner's cases.
 import ./facies { Analysis, BadLog, Bed, Depth, MinThickness, Well }
-import ./fixtures { bed, lookup, well }
+import ./fixtures { bed, lookup, named_apart, well }
 
 const scheme: List<Text> = ["sand", "mud", "coal"]
 
 const lower_core: List<Bed> = [bed(13, 14, "S"), bed(12, 13, "M")]
 const upper_core: List<Bed> = [bed(11, 12, "C"), bed(10, 11, "S")]
 
-fn either_analysis(wells: [Well], minimum: Depth = 0) -> Analysis {
-  if each(false, true) {
+fn analysis_of(wells: [Well], minimum: Depth, bridges: Bool) -> Analysis {
+  if bridges {
     facies.analyze_across_gaps(wells, scheme, lookup, MinThickness(minimum))
   } else {
     facies.analyze(wells, scheme, lookup, MinThickness(minimum))
   }
+}
+
+fn either_analysis(wells: [Well], minimum: Depth = 0) -> Analysis {
+  analysis_of(wells, minimum, each(false, true))
 }
 
 fn refusal_of(wells: [Well], minimum: Depth = 0) -> Text {
@@ -65,4 +69,52 @@ test "one core may fill the depths that another didn't log" {
   expect facies.analyze(wells, scheme, lookup).total == 0
   expect facies.analyze_across_gaps(wells, scheme, lookup).observed
     == [[0, 1, 0], [0, 0, 0], [0, 0, 0]]
+}
+
+// A bed to add to one of six wells, which have three names between them.
+data Entry { place: Place, top: Top, thickness: Thickness, code: Code }
+
+type Place = Int where 0 <= it < 6
+type Top = Int where -10 <= it <= 10
+type Thickness = Int where 1 <= it <= 4
+type Code = Int where 0 <= it < 4
+
+fn beds_under(name: Str, wells: [Well]) -> List<Bed> {
+  wells.filter(well => well.name == name).flat_map(well => well.beds)
+}
+
+fn share_a_depth(a: Bed, b: Bed) -> Bool {
+  for units in a.top.units..a.base.units {
+    if b.top.units <= units < b.base.units { return true }
+  }
+
+  false
+}
+
+// Each bed that's refused is taken out again, so the wells fill up and their cores interleave.
+test "a study is refused just when it logs a depth twice under one name" (entries: List<Entry>) {
+  minimum = each<Depth>(0, 0.000002)
+  bridges = each(false, true)
+  var wells =
+    List.filled_by(6, at => Well { name: ["A-1", "A-1", "a-1", "A-1", "B", "B"][at], beds: [] })
+  for entry in entries {
+    name = wells[entry.place].name
+    top = Depth.units(entry.top)
+    new = bed(top, top + Depth.units(entry.thickness), ["S", "M", "C", "-"][entry.code])
+    clashes = beds_under(name, wells).filter(other => share_a_depth(new, other))
+    wells[entry.place].beds.push(new)
+    if clashes.is_empty() {
+      expect analysis_of(wells, minimum, bridges)
+        == analysis_of(named_apart(wells), minimum, bridges)
+    } else {
+      expect analysis_of(wells, minimum, bridges) fails BadLog {
+        well: named,
+        bed: one,
+        reason: :overlaps(other),
+      }
+        and named == name
+        and ((one == new and clashes.has(other)) or (other == new and clashes.has(one)))
+      _ = wells[entry.place].beds.pop()
+    }
+  }
 }

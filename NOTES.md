@@ -32,6 +32,8 @@
 12. No bed takes part in a transition if it's thinner than the minimum. Successive touching beds of
     one facies are measured together, once, on the log as given.
 13. With a minimum of zero, or none, no bed is left out and no answer changes.
+14. A study that logs any depth twice under one well's name is refused, and a refusal for overlap
+    names two beds that really overlap.
 
 ## Other rules
 - There's no tolerance for gaps. A log that's written as 10.00 to 10.99, then 11.00 to 11.99, gives
@@ -40,7 +42,8 @@
   Lost intervals that follow one another are a single gap.
 - Beds of one facies on either side of a gap are measured apart, even with the option.
 - A thin bed beside lost core is left out, and the gap stays.
-- Each `Well` is its own chain, even if two have the same name.
+- Wells of one name are compared only once every well has passed its own checks, so a problem within
+  a well is reported before an overlap between two.
 - A bed that's logged as lost core is checked for thickness and overlap like any other.
 - Codes and facies names are compared exactly, including case and spaces.
 - If every transition has the same facies at one end, as it must with two facies, the totals allow

@@ -38,13 +38,16 @@ demo/main.stet is a longer example, which prints its matrices as tables and test
 ## What goes in
 - **Wells,** whose beds may be in any order. Depth grows downward, in any unit. A `Depth` is an exact
   decimal with six places, which `Depth.read(text)` or `Depth.from_float(x, :half_even)` makes.
+  Wells with exactly the same name are cores of one well. They may touch or lie apart, and each is
+  its own chain. Wells with different names are never compared, even A-1 and a-1.
 - **The scheme,** which lists the study's facies in the order that you want the rows and columns.
 - **The lookup,** which maps a logger's code to a facies, `:lost_core` or `:unknown`. Depths between
   beds that no bed covers are lost core too, however thin.
 
 The call fails with `BadLog`, which names the well and the bed, if a bed has no thickness, overlaps
-another, has an unknown code or maps to a facies outside the scheme. It fails with `RepeatedFacies`
-if the scheme lists a facies twice.
+another, has an unknown code or maps to a facies outside the scheme. The bed that it overlaps may be
+in any well of the same name, and either may be thin or logged lost core. So a log that's given
+twice is refused. The call fails with `RepeatedFacies` if the scheme lists a facies twice.
 
 ## What comes out
 Each matrix is indexed as `[from][to]`, where `from` is the facies below.
@@ -161,6 +164,8 @@ These are proved for any lookup that always answers the same for one code.
   file that says `must not panic`. `stet add` checks this proof, so it may take a minute.
 - An analysis fails exactly when it has one of the problems under "What goes in", whatever the
   minimum. The failure names a real one, with its well and bed, or with the repeated facies.
+- A study that logs any depth twice under one well's name is refused. A refusal for overlap names
+  two beds that really overlap, and were both logged under the name that it gives.
 - A minimum is refused exactly when it's negative, a level when it isn't above 0 and below 0.5, and
   the start of a succession when it's outside the scheme. A refused minimum or start is named.
 

@@ -11,6 +11,7 @@ part order, succession, proofs/facies
 import ./chain
 import ./chance
 import ./logs { Region }
+import ./namesakes
 import ./probability
 import ./tails
 import ./thin
@@ -107,6 +108,7 @@ spec fn has_zero_diagonal(matrix: [List<F64>], size: Int) -> Bool {
 // Counts the upward transitions in all of the wells together. Lost core breaks the chain.
 //
 // The scheme lists the study's facies, and the lookup says what each of the logger's codes means.
+// Wells of one name may not overlap, and each is still its own chain.
 //
 // A bed that's thinner than the minimum is left out, and its neighbours are taken to touch.
 // Touching beds of one facies are measured together. Lost core is never left out, however thin.
@@ -118,9 +120,7 @@ pub fn analyze(
 ) -> Analysis fails RepeatedFacies | BadLog {
   claim succeeds == is_sound_study(wells, scheme, lookup)
   claim if fails RepeatedFacies(repeated) { scheme.count_of(repeated.name) > 1 }
-  claim if fails BadLog(problem) {
-    any well in wells { logs.is_problem_of(problem, well, scheme, lookup) }
-  }
+  claim if fails BadLog(problem) { is_problem_in(problem, wells, scheme, lookup) }
 
   // No core is counted twice, however a well's log is split up or repeated.
   claim if succeeds { logs_each_depth_once(wells) }
@@ -165,6 +165,7 @@ pub fn analyze(
 
   proof changes_are_successions(wells, scheme, lookup, minimum.value, false)
   proof zero_changes_nothing(wells, scheme, lookup)
+  proof sound_studies_log_once(wells, scheme, lookup)
   proof changes_are_contacts(wells, scheme, lookup)
   analyze_with(:broken, wells, scheme, lookup, minimum.value)
 }
@@ -181,9 +182,7 @@ pub restricted fn analyze_across_gaps(
 
   claim succeeds == is_sound_study(wells, scheme, lookup)
   claim if fails RepeatedFacies(repeated) { scheme.count_of(repeated.name) > 1 }
-  claim if fails BadLog(problem) {
-    any well in wells { logs.is_problem_of(problem, well, scheme, lookup) }
-  }
+  claim if fails BadLog(problem) { is_problem_in(problem, wells, scheme, lookup) }
 
   claim if succeeds { logs_each_depth_once(wells) }
   claim if succeeds { result.facies == scheme }
@@ -228,6 +227,7 @@ pub restricted fn analyze_across_gaps(
   proof changes_are_successions(wells, scheme, lookup, minimum.value, false)
   proof changes_are_successions(wells, scheme, lookup, minimum.value, true)
   proof zero_changes_nothing(wells, scheme, lookup)
+  proof sound_studies_log_once(wells, scheme, lookup)
   proof changes_go_upward(wells, scheme, lookup)
   analyze_with(:bridged, wells, scheme, lookup, minimum.value)
 }
@@ -242,9 +242,7 @@ fn analyze_with(
 ) -> Analysis {
   claim succeeds == is_sound_study(wells, scheme, lookup)
   claim if fails RepeatedFacies(repeated) { scheme.count_of(repeated.name) > 1 }
-  claim if fails BadLog(problem) {
-    any well in wells { logs.is_problem_of(problem, well, scheme, lookup) }
-  }
+  claim if fails BadLog(problem) { is_problem_in(problem, wells, scheme, lookup) }
 
   claim if succeeds { result.facies == scheme }
   claim if succeeds {
@@ -280,6 +278,7 @@ fn analyze_with(
     found.append(well_transitions(gaps, well, scheme, lookup, minimum, edit left_out))
   }
 
+  namesakes.check(wells)
   summarize(found, scheme, left_out.size)
 }
 
@@ -380,7 +379,19 @@ fn check_scheme(scheme: [Text]) {
 }
 
 spec fn is_sound_study(wells: [Well], scheme: [Text], lookup: readonly fn(Str) -> Meaning) -> Bool {
-  has_no_repeats(scheme) and every well in wells { logs.is_sound(well, scheme, lookup) }
+  has_no_repeats(scheme)
+    and namesakes.are_apart(wells)
+    and every well in wells { logs.is_sound(well, scheme, lookup) }
+}
+
+spec fn is_problem_in(
+  problem: BadLog,
+  wells: [Well],
+  scheme: [Text],
+  lookup: readonly fn(Str) -> Meaning,
+) -> Bool {
+  namesakes.is_problem_of(problem, wells)
+    or any well in wells { logs.is_problem_of(problem, well, scheme, lookup) }
 }
 
 // This goes by depths and not by pairs of beds, so that it shares no mistake with is_sound_study.

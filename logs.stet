@@ -9,7 +9,7 @@ pub type Depth = Decimal(6)
 // An interval as it was logged. Depth grows downward, so its top is less than its base.
 pub data Bed { top: Depth, base: Depth, code: Text }
 
-// The beds may be in any order. The name is only used to report a problem.
+// The beds may be in any order. Wells of one name are cores of one well, so they may not overlap.
 pub data Well { name: Text, beds: List<Bed> }
 
 // What a logger's code stands for in the study.
@@ -162,13 +162,13 @@ spec fn has_bad_depths(problem: BadLog, well: Well) -> Bool {
 }
 
 // Whether each bed has some thickness, and shares none of it with any bed but itself.
-spec fn are_apart(beds: [Bed]) -> Bool {
+pub spec fn are_apart(beds: [Bed]) -> Bool {
   every bed in beds {
     bed.top < bed.base and beds.count(other => share_depths(bed, other)) == 1
   }
 }
 
-spec fn share_depths(a: Bed, b: Bed) -> Bool { a.top < b.base and b.top < a.base }
+pub spec fn share_depths(a: Bed, b: Bed) -> Bool { a.top < b.base and b.top < a.base }
 
 // Whether the beds run from base to top.
 spec fn is_stacked(beds: [Bed]) -> Bool {

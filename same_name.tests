@@ -71,6 +71,22 @@ test "one core may fill the depths that another didn't log" {
     == [[0, 1, 0], [0, 0, 0], [0, 0, 0]]
 }
 
+test "a problem within a well is reported before an overlap between two" {
+  wells = [well(lower_core), well(lower_core), well([bed(1, 2, "?")])]
+  expect either_analysis(wells) fails BadLog { reason: :unknown_code, .. }
+}
+
+test "many cores of one well may reach the furthest depths" {
+  shallowest = Depth.units(Int.min_value())
+  deepest = Depth.units(Int.max_value())
+  wells = [well([bed(1000, deepest, "S")]), well([]), well([bed(shallowest, -1000, "M")])]
+    + List.filled_by(2000, at => well([bed(Depth(999 - at), Depth(1000 - at), "C")]))
+  expect either_analysis(wells).total == 0
+
+  extra = each(bed(shallowest, shallowest + 1, "-"), bed(deepest - 1, deepest, "-"))
+  expect either_analysis(wells + [well([extra])]) fails BadLog { reason: :overlaps(_), .. }
+}
+
 // A bed to add to one of six wells, which have three names between them.
 data Entry { place: Place, top: Top, thickness: Thickness, code: Code }
 

@@ -219,7 +219,8 @@ ones is only tested. These rules are proved of the figures as they're reported.
 - That giving no minimum thickness is the same as giving zero.
 - The wording of a failure's message.
 - That a ban stops a program from being built, and that nothing else that's public goes round it.
-- Speed. test/large.stet analyzes a million beds of a hundred facies twelve times, in about two
-  seconds. It fails if testing them for order takes more than a second, or if an analysis with a
-  minimum takes a second more than twice as long as one without. Timed by hand, a minimum adds a
-  tenth to a quarter.
+- Speed. test/large.stet analyzes a million beds of a hundred facies twenty times, in about five
+  seconds. It fails if testing them for order takes more than a second. It also fails if an analysis
+  takes a second more than twice as long with a minimum as without, or in 250,000 wells as in one,
+  whether they share names or not. Timed by hand, a minimum adds a tenth to a quarter, and 250,000
+  wells take a tenth to a quarter of a second.

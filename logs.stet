@@ -114,7 +114,8 @@ fn beds_from_base(well: Well) -> List<Bed> {
     fail BadLog { well: well.name, bed, reason: :no_thickness }
   }
 
-  beds = well.beds.sorted_by(bed => bed.top).reversed()
+  var beds = well.beds.sorted_by(bed => bed.top)
+  beds.reverse()
   for at in 1..beds.size {
     if beds[at].base > beds[at - 1].top {
       fail BadLog { well: well.name, bed: beds[at], reason: :overlaps(beds[at - 1]) }

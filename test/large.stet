@@ -1,5 +1,6 @@
 // Runs a million beds of a hundred facies through both analyses, in a shuffled order, with and
-// without a minimum thickness, and through the test for order.
+// without a minimum thickness, and through the test for order. Then it splits as many beds among
+// 250,000 wells, which share names or don't.
 import facies { Analysis, Bed, Depth, Meaning, MinThickness, OrderTest, Well }
 import random
 
@@ -80,6 +81,39 @@ fn check_minimum(well: Well, scheme: [Text], minimum: Depth, total: Int, left_ou
   }
 }
 
+// Wells of four beds, in a shuffled order. They share this many names, and no depths.
+fn short_wells(scheme: [Text], names: Int) -> List<Well> {
+  var wells = List.filled_by(bed_count / 4, at => Well {
+    name: "W-{at % names}",
+    beds: List.filled_by(4, bed => Bed {
+      top: Depth(4 * at + bed),
+      base: Depth(4 * at + bed + 1),
+      code: scheme[bed],
+    }),
+  })
+
+  var rng = random.new(3)
+  rng.shuffle(edit wells)
+  wells
+}
+
+fn check_names(scheme: [Text], names: Int, limit: Duration) {
+  var wells = short_wells(scheme, names)
+  start = Clock.monotonic()
+  total = facies.analyze(wells, scheme, meaning_of).total
+  taken = Clock.monotonic() - start
+  if total != bed_count / 4 * 3 { panic("wells of {names} names counted {total}") }
+  if taken > limit { panic("wells of {names} names took {taken}") }
+
+  wells.push(wells[0])
+  _ = facies.analyze_across_gaps(wells, scheme, meaning_of) catch facies.BadLog(problem) {
+    if problem.well == wells[0].name and problem.reason is :overlaps(_) { return }
+    panic("{problem}")
+  }
+
+  panic("a well was counted twice, among wells of {names} names")
+}
+
 fn timed_test(analysis: Analysis) -> OrderTest {
   start = Clock.monotonic()
   order = facies.test_order(analysis, 0.01)
@@ -94,7 +128,9 @@ fn main() {
   wells = [deep_well(scheme)]
 
   // Each of the thousand lost beds takes two transitions with it, and the option puts one back.
+  start = Clock.monotonic()
   broken = facies.analyze(wells, scheme, meaning_of)
+  one_well = Clock.monotonic() - start
   if broken.total != bed_count - 1 - 2000 { panic("counted {broken.total}") }
   bridged = facies.analyze_across_gaps(wells, scheme, meaning_of)
   if bridged.across_gaps != 1000 or bridged.total != broken.total + 1000 {
@@ -115,4 +151,9 @@ fn main() {
   check_minimum(draped_well(scheme), scheme, 0.05, bed_count / 2 - 1, bed_count / 2)
   check_minimum(laminated_well(scheme), scheme, 1, 0, 0)
   check_minimum(laminated_well(scheme), scheme, 1.000001, 0, bed_count)
+
+  // This leaves room for a busy machine, but not for comparing each well with the others.
+  for names in [bed_count / 4, bed_count / 8, 500, 1] {
+    check_names(scheme, names, one_well * 2 + 1s)
+  }
 }

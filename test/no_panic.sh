@@ -11,24 +11,52 @@ cp "$package/package.stet" .
 stet add "$package" lab/facies > report 2>&1 || { cat report; exit 1; }
 if grep 'unproved guard' report; then exit 1; fi
 
+# An importer's release proves again that our code can't panic, and what else the program calls can
+# decide whether it does. So this one calls all of the package, and much of std besides.
 cat > src/main.stet <<END
 must not panic
 
-import lab/facies { Bed, Well }
+import csv
+import json
+import lab/facies { Bed, Depth, Well }
+
+fn read_beds(text: Str) -> List<Bed> {
+  csv.rows(text, ',').filter_map(row => {
+    [top, base, code] = row else return none
+    Bed {
+      top: try Depth.read(top),
+      base: try Depth.from_float(try base.to_float(), :half_even),
+      code: code.trim().lower_ascii(),
+    }
+  })
+}
+
+fn own_sums(x: F64) -> List<F64> {
+  [x.erf(), x.erfc(), x.gamma(), x.ln_gamma(), x.exp(), x.expm1(), x.ln(), x.log1p(), x.log10()]
+    + [x.pow(x), x.cbrt(), x.hypot(x), x.sin(), x.tan(), x.asin(), x.atan2(x), x.tanh(), x.acosh()]
+}
 
 fn main() {
-  beds = [Bed { top: 1, base: 2, code: "mud" }, Bed { top: 3, base: 4, code: "sand" }]
-  wells = [Well { name: "A-1", beds }]
-  broken = facies.analyze(wells, ["sand", "mud"], code => :facies(code))
-  bridged = facies.analyze_across_gaps(wells, ["sand", "mud"], code => :facies(code))
-  minimum = facies.MinThickness(0.5)
-  _ = facies.analyze(wells, ["sand", "mud"], code => :facies(code), minimum)
-  _ = facies.analyze_across_gaps(wells, ["sand", "mud"], code => :facies(code), minimum)
-  succession = facies.typical_succession(facies.test_order(bridged, 0.05), "sand")
-  Console.print("{broken.total} {bridged.total} {succession.facies}")
+  wells = [Well { name: "A-1", beds: read_beds("1,2,mud\n3,4,Sand") }]
+  scheme: List<Text> = ["sand", "mud"]
+  broken = facies.analyze(wells, scheme, code => :facies(code)) catch e {
+    Console.print("{e}")
+    return
+  }
+
+  bridged = facies.analyze_across_gaps(wells, scheme, code => :facies(code))
+  minimum = facies.MinThickness(Depth.read("0.5") else return)
+  known = Set.of(scheme)
+  _ = facies.analyze(wells, scheme, c => if known.has(c) { :facies(c) } else { :unknown }, minimum)
+  _ = facies.analyze_across_gaps(wells, scheme, code => :facies(code), minimum)
+  order = facies.test_order(bridged, 0.05)
+  succession = facies.typical_succession(order, "sand")
+  Log.line("{own_sums(order.p_value).sorted_by(x => x).map(x => x.to_fixed(3)).join(" ")}")
+  Console.print("{broken.total} {bridged.total} {json.encode(succession.facies)}")
 }
 END
-stet prove
+stet release
+test "$(out/main)" = '0 1 ["sand"]'
 
 # Releases a program that analyzes mud from the depth $1 on sand, and expects it to print $3 for $2.
 expect_released() {

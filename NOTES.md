@@ -34,6 +34,7 @@
 13. With a minimum of zero, or none, no bed is left out and no answer changes.
 14. A study that logs any depth twice under one well's name is refused, and a refusal for overlap
     names two beds that really overlap.
+15. What README.md promises about panics holds in the programs and packages that use this one.
 
 ## Other rules
 - There's no tolerance for gaps. A log that's written as 10.00 to 10.99, then 11.00 to 11.99, gives

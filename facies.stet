@@ -4,6 +4,9 @@
 pub module
 
 // This covers the modules below too, but not the caller's lookup.
+//
+// Importers prove it again. They may fail to if a `proved require` calls ordinary code, even
+// Int.max_value(), as test/no_panic.sh would show.
 must not panic
 
 part order, succession, proofs/facies
@@ -349,7 +352,7 @@ fn summarize(found: [chain.Transition], scheme: [Text], beds_left_out: Int) -> A
     List.filled_by(scheme.size, from => { chance.row_differences(observed[from], expected[from]) })
 
   probability_differences = List.filled_by(scheme.size, from => {
-    probability.row_differences(observed[from], differences[from])
+    probability.row_differences(observed[from], observed[from].sum(), differences[from])
   })
 
   prove every at, row in probability_differences { row.size == scheme.size and row[at] == 0.0 } by {
@@ -360,7 +363,7 @@ fn summarize(found: [chain.Transition], scheme: [Text], beds_left_out: Int) -> A
     facies: scheme,
     observed,
     expected,
-    probabilities: observed.map(probability.row_probabilities),
+    probabilities: observed.map(row => probability.row_probabilities(row, row.sum())),
     differences,
     probability_differences,
     total: found.size,

@@ -5,13 +5,12 @@ part proofs/probability
 import ./chance
 
 // Returns each count's share of its row's total, or zeros for a row that has no transitions.
-pub fn row_probabilities(counts: [Int]) -> List<F64> {
+pub fn row_probabilities(counts: [Int], total: Int) -> List<F64> {
   proved require every count in counts { count >= 0 }
-  proved require counts.sum() <= Int.max_value()
+  proved require total == counts.sum()
 
   claim are_probabilities(result, counts)
 
-  total = counts.sum()
   row = counts.map(count => share(F64(count), total))
   proof if total > 0 { shares_sum_to_one(row, counts, total) }
   row
@@ -32,9 +31,9 @@ pub spec fn are_probabilities(row: [F64], counts: [Int]) -> Bool {
 
 // Returns each probability less the one that chance gives. A row's expected counts have the same
 // total as its observed ones, so that's the difference of the counts as a share of the total.
-pub fn row_differences(counts: [Int], count_differences: [F64]) -> List<F64> {
+pub fn row_differences(counts: [Int], total: Int, count_differences: [F64]) -> List<F64> {
   proved require every count in counts { count >= 0 }
-  proved require counts.sum() <= Int.max_value()
+  proved require total == counts.sum()
 
   claim every expected: List<F64> {
     if chance.are_differences(count_differences, counts, expected) {
@@ -42,7 +41,6 @@ pub fn row_differences(counts: [Int], count_differences: [F64]) -> List<F64> {
     }
   }
 
-  total = counts.sum()
   count_differences.map(difference => share(difference, total))
 }
 
@@ -65,5 +63,5 @@ fn share(part: F64, total: Int) -> F64 {
   if total == 0 { 0.0 } else { part / F64(total) }
 }
 
-expect row_probabilities([0, 3, 1]) == [0.0, 0.75, 0.25]
-expect row_probabilities([0, 0, 0]) == [0.0, 0.0, 0.0]
+expect row_probabilities([0, 3, 1], 4) == [0.0, 0.75, 0.25]
+expect row_probabilities([0, 0, 0], 0) == [0.0, 0.0, 0.0]

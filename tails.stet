@@ -64,8 +64,7 @@ pub fn chi_square(statistic: F64, degrees_of_freedom: Int) -> F64 {
   without_overshoot(tail)
 }
 
-// One less the error function. F64.erfc would do, but an importer that calls it, even through this
-// package, can't prove `must not panic` of an analysis. test/no_panic.sh shows that.
+// One less the error function. F64.erfc would do, but would change the last digits of p-values.
 fn erfc(number: F64) -> F64 {
   if number < 3.0 { return 1.0 - number.erf() }
 

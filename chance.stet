@@ -104,7 +104,7 @@ fn matrix_total(observed: [List<Int>]) -> Int {
   total
 }
 
-fn row_total(observed: [List<Int>], from: Size) -> Int {
+inline fn row_total(observed: [List<Int>], from: Size) -> Int {
   proved require are_counts(observed) and from < observed.size
 
   claim result == observed[from].sum() and 0 <= result <= observed.sum(row => row.sum())
@@ -114,7 +114,7 @@ fn row_total(observed: [List<Int>], from: Size) -> Int {
   observed[from].sum()
 }
 
-fn column_total(observed: [List<Int>], to: Size) -> Int {
+inline fn column_total(observed: [List<Int>], to: Size) -> Int {
   proved require are_counts(observed) and to < observed.size
 
   claim result == observed.sum(row => row[to]) and 0 <= result <= observed.sum(row => row.sum())

@@ -6,7 +6,8 @@ pub module
 // This covers the modules below too, but not the caller's lookup.
 //
 // Importers prove it again. They may fail to if a `proved require` calls ordinary code, even
-// Int.max_value(), as test/no_panic.sh would show.
+// Int.max_value(), as test/no_panic.sh would show. And if a function that's called from a closure
+// has a guard that needs claims, it has to be private and inline, as test/wrapped.sh would show.
 must not panic
 
 part order, succession, proofs/facies

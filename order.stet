@@ -145,7 +145,7 @@ fn tails_of(analysis: Analysis) -> List<List<F64>> {
   )
 }
 
-fn row_tails(observed: [Int], expected: [F64]) -> List<F64> {
+inline fn row_tails(observed: [Int], expected: [F64]) -> List<F64> {
   proved require observed.size == expected.size and observed.sum() <= chain.max_total
   proved require every count in observed { count >= 0 }
 

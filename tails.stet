@@ -6,7 +6,7 @@ import math { pi }
 
 // Returns the probability of at least this many successes, if each trial has this chance of one.
 pub fn binomial(count: Int, trials: Size, chance: F64) -> F64 {
-  proved require 0 <= count <= trials
+  require 0 <= count <= trials
 
   claim is_in_range(result)
 

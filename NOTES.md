@@ -37,8 +37,6 @@
 15. What README.md promises about panics holds in the programs and packages that use this one.
 
 ## Other rules
-- There's no tolerance for gaps. A log that's written as 10.00 to 10.99, then 11.00 to 11.99, gives
-  no transitions and no failure.
 - With the option, one facies on both sides of a gap is merged, and adds nothing to `across_gaps`.
   Lost intervals that follow one another are a single gap.
 - Beds of one facies on either side of a gap are measured apart, even with the option.

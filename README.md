@@ -49,6 +49,19 @@ another, has an unknown code or maps to a facies outside the scheme. The bed tha
 in any well of the same name, and either may be thin or logged lost core. So a log that's given
 twice is refused. The call fails with `RepeatedFacies` if the scheme lists a facies twice.
 
+**Depths have to meet exactly.** This log has a gap of 0.01, which is lost core. So it gives no
+transitions and no failure, even with a minimum thickness.
+
+```stet
+beds: List<Bed> = [
+  Bed { top: 10.00, base: 10.99, code: "Fm" },
+  Bed { top: 11.00, base: 11.99, code: "St" },
+]
+```
+
+Make each bed's base the next one's top. With 10.00 to 11.00, then 11.00 to 12.00, mud lies on sand
+once.
+
 ## What comes out
 Each matrix is indexed as `[from][to]`, where `from` is the facies below.
 
@@ -113,6 +126,11 @@ Console.print(succession.facies.join(", "))
 if succession.returns_to is some(name) { Console.print("and back to {name}") }
 ```
 
+**Rare facies make noise look ordered too often, so group them before you test.** Of 2,000 random
+wells of 100 beds, with nine facies in the shares 30, 30, 20, 10, 4, 2, 2, 1 and 1, 14% were ordered
+at a level of 0.05. With the five rarest as one facies, about 5% were, as the level intends. To group
+facies, have your lookup map their codes to one name in the scheme.
+
 A probability is compared with the level as it's reported, with no tolerance. So one that equals the
 level but for rounding, as a tail probability of 1/16 does at 0.0625, may fall on either side of it.
 
@@ -120,7 +138,7 @@ A cell is *possible* if its expected count is above zero.
 
 | Field | What it holds |
 |-|-|
-| `verdict` | `:ordered` if the p-value is at or below the level, and otherwise `:not_shown`, unless it's `:untestable` |
+| `verdict` | `:ordered` if the p-value is at or below the level, and otherwise `:not_shown`, unless it's `:untestable`. Rare facies make it `:ordered` too often, as above |
 | `preferred` | If the verdict is ordered, the cells whose tail probability is at or below the level. These are the arrows for a facies relationship diagram |
 | `residuals` | Observed less expected, over the square root of expected, or 0 if the cell isn't possible |
 | `chi_square` | The sum of the squared residuals |

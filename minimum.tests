@@ -148,6 +148,16 @@ test "lost core is still a gap when it's thinner than the minimum" {
   expect bridged.across_gaps == 1 and bridged.beds_left_out == 0
 }
 
+test "depths that don't quite meet give no transitions and no failure, even with a minimum" {
+  minimum = MinThickness(each<Depth>(0, 0.05))
+  apart = [well([bed(10.00, 10.99, "Fm"), bed(11.00, 11.99, "St")])]
+  expect facies.analyze(apart, scheme, lookup, minimum).observed == no_counts
+
+  meeting = [well([bed(10.00, 11.00, "Fm"), bed(11.00, 12.00, "St")])]
+  expect facies.analyze(meeting, scheme, lookup, minimum).observed
+    == [[0, 1, 0], [0, 0, 0], [0, 0, 0]]
+}
+
 test "leaving out a bed beside lost core doesn't close the gap" {
   between = each("Fm 0.02, NR 0.01", "NR 0.01, Fm 0.02", "NR 1, Fm 0.02, ? 1")
   broken = analyzed("St 1, {between}, C 1", 0.05)

@@ -61,7 +61,8 @@ pub type OrderTest {
   claim every step in @preferred { F64(step.observed) - step.expected > 0.25 }
 
 // Tests the observed counts against chance, by chi-square. The verdict is ordered if the p-value is
-// at or below the significance level.
+// at or below the significance level. Rare facies make noise look ordered too often, so group them
+// first.
 pub fn test_order(analysis: Analysis, level: F64) -> OrderTest fails BadLevel {
   claim succeeds == (0.0 < level < 0.5)
   claim if succeeds {

@@ -1,3 +1,4 @@
+import random
 import ./facies { Analysis, BadLevel, OrderTest }
 import ./fixtures { analysis_with, branching, clear_cycle, late_cycle, stacked, unused_facies }
 
@@ -161,4 +162,24 @@ test "a transition that's exactly at chance in an ordered study is never preferr
     order = tested(counts, 0.5.nextafter(0.0))
     expect arrows(order) == ["AB", "BC", "CA"]
   }
+}
+
+// How many of 10,000 random wells of 100 beds are ordered at 0.05, if facies have these shares.
+fn ordered_by_chance(shares: [Size]) -> Int {
+  names = List.filled_by(shares.size, at => "{Char(u8('A' + at))}")
+  var urn = List<Text>(), rng = random.new(1), ordered = 0
+  for at, share in shares { urn.grow_by(share, names[at]) }
+  for _ in 0..10_000 {
+    codes = List.filled_by(100, _ => urn[rng.below(urn.size)]).join("")
+    analysis = facies.analyze([stacked(codes)], names, code => :facies(code))
+    ordered += Int(facies.test_order(analysis, 0.05).verdict is :ordered)
+  }
+
+  ordered
+}
+
+// README.md gives 14% and 5%. This allows one point to either side.
+test "rare facies make noise look ordered too often, until they're grouped" {
+  expect 1300 <= ordered_by_chance([30, 30, 20, 10, 4, 2, 2, 1, 1]) <= 1500
+  expect 400 <= ordered_by_chance([30, 30, 20, 10, 10]) <= 600
 }

@@ -178,8 +178,10 @@ limits src/main.stet
 These are proved for any lookup that always answers the same for one code.
 
 **Refusals and panics**
-- A call doesn't panic, unless your lookup does or memory runs out. You can call the package from a
-  file that says `must not panic`. `stet add` checks this proof, so it may take a minute.
+- A call doesn't panic, unless your lookup does or memory runs out. `stet add` checks this proof,
+  so it may take a minute. You can call the package from a file that says `must not panic`, directly
+  or through a package that's built on it. Your project then proves it again, and that it manages to
+  is only tested.
 - An analysis fails exactly when it has one of the problems under "What goes in", whatever the
   minimum. The failure names a real one, with its well and bed, or with the repeated facies.
 - A study that logs any depth twice under one well's name is refused. A refusal for overlap names
@@ -236,6 +238,10 @@ ones is only tested. These rules are proved of the figures as they're reported.
   0.25 leaves none out. In theory, a tail probability below 0.5 takes a margin of more than 0.3.
 - That giving no minimum thickness is the same as giving zero.
 - The wording of a failure's message.
+- That other projects can repeat the proof that no call panics. Programs that must not panic are
+  released when they also read depths from text, read CSV, or use `erfc`, `gamma` and sixteen other
+  float functions. Packages that use none, each or all of this one's functions are added cleanly.
+- Which problem is reported when a study has several.
 - That a ban stops a program from being built, and that nothing else that's public goes round it.
 - Speed. test/large.stet analyzes a million beds of a hundred facies twenty times, in about five
   seconds. It fails if testing them for order takes more than a second. It also fails if an analysis

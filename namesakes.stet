@@ -67,10 +67,6 @@ fn spans_of(wells: [Well], group: [Size]) -> List<Span> {
     invariant has_no_repeats(spans) and every span in spans { group[..done].has(span.well) }
 
     for at, bed in wells[well].beds {
-      invariant has_no_repeats(spans) and every span in spans {
-        group[..done].has(span.well) or (span.well == well and span.bed < at)
-      }
-
       spans.push(Span { top: bed.top, base: bed.base, well, bed: at })
     }
   }

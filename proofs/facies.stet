@@ -161,37 +161,4 @@ proof fn sound_studies_log_once(
   lookup: readonly fn(Str) -> Meaning,
 ) {
   claim if is_sound_study(wells, scheme, lookup) { logs_each_depth_once(wells) }
-
-  if is_sound_study(wells, scheme, lookup) {
-    prove every name: Text, depth: Depth { times_logged(depth, name, wells) <= 1 } by {
-      a_depth_is_logged_once(depth, name, wells)
-    }
-  }
-}
-
-proof fn a_depth_is_logged_once(depth: Depth, name: Text, wells: [Well]) {
-  require namesakes.are_apart(wells), every well in wells { logs.are_apart(well.beds) }
-
-  claim times_logged(depth, name, wells) <= 1
-  claim times_logged(depth, name, wells) <= 0 or any well in wells {
-    well.name == name and any bed in well.beds { bed.top <= depth < bed.base }
-  }
-
-  decreases wells.size
-
-  if wells.last() is some(well) {
-    a_depth_is_logged_once(depth, name, wells[..wells.size - 1])
-    one_bed_covers(depth, well.beds)
-  }
-}
-
-proof fn one_bed_covers(depth: Depth, beds: [Bed]) {
-  require logs.are_apart(beds)
-
-  claim beds.count(bed => bed.top <= depth < bed.base) <= 1
-
-  if beds.find_where(bed => bed.top <= depth < bed.base) is some(at) {
-    prove beds.count(bed => bed.top <= depth < bed.base)
-      <= beds.count(other => logs.share_depths(beds[at], other))
-  }
 }

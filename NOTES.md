@@ -1,11 +1,7 @@
 # Notes
 
 ## Open questions
-- **Should lost core that's thinner than the minimum be left out too?** The ticket leaves out "any
-  logged interval" that's too thin, and takes its neighbours to touch. For lost core that would count
-  a transition across missing core unasked, even in a program that bans it, against rules 2 and 4.
-  So lost core stays a gap however thin it is, in either kind of analysis, and is never among the
-  beds left out.
+None.
 
 ## Rules that must always hold
 1. No facies follows itself: the diagonal of the observed and of the expected counts is zero.
@@ -48,6 +44,7 @@
 - If every transition has the same facies at one end, as it must with two facies, the totals allow
   only one matrix. The expected counts are then the observed ones, and every difference is zero.
 - Only the first problem that's found is reported.
+- A result may gain fields, so a pattern that takes one apart should end with `..`.
 - An untestable study still reports its possible cells, its small cells and its transitions across
   lost core. A bad level is refused even then.
 - A probability that's too small for a float, below about 1e-323, is reported as 0.

@@ -1,10 +1,10 @@
 import random
-
-fn is_near(a: F64, b: F64) -> Bool { (a - b).abs() <= 1e-9 * (1.0 + b.abs()) }
+import ./fixtures { is_relatively_near }
 
 fn all_near(a: [List<F64>], b: [List<F64>]) -> Bool {
   a.size == b.size and List.filled_by(a.size, i => i).all(i => {
-    a[i].size == b[i].size and List.filled_by(a.size, j => j).all(j => is_near(a[i][j], b[i][j]))
+    a[i].size == b[i].size
+      and List.filled_by(a.size, j => j).all(j => is_relatively_near(a[i][j], b[i][j]))
   })
 }
 
@@ -46,8 +46,8 @@ fn expect_same_totals(observed: [List<Int>]) {
   expected = expected_counts(observed)
   for i, row in expected {
     expect row[i] == 0.0 and row.all(cell => cell.is_finite() and cell >= 0.0)
-    expect is_near(row.sum(), F64(observed[i].sum()))
-    expect is_near(expected.sum(other => other[i]), F64(observed.sum(other => other[i])))
+    expect is_relatively_near(row.sum(), F64(observed[i].sum()))
+    expect is_relatively_near(expected.sum(other => other[i]), F64(observed.sum(other => other[i])))
   }
 }
 
@@ -134,7 +134,9 @@ test "a larger study's fit keeps the totals, and favors no pair of facies" (
       others = List.filled_by(size, at => at).filter(at => at != a and at != b)
       from_a = others.sum(to => fit[a][to])
       from_b = others.sum(to => fit[b][to])
-      for to in others { expect is_near(fit[a][to] * from_b, fit[b][to] * from_a) }
+      for to in others {
+        expect is_relatively_near(fit[a][to] * from_b, fit[b][to] * from_a)
+      }
     }
   }
 }

@@ -1,23 +1,23 @@
-import ./fixtures { bed, lookup, named_apart, scheme, stacked, well }
+import ./fixtures { bed, deepest, lookup, named_apart, rounded, scheme, shallowest, stacked, well }
 
-fn analysis_of(columns: [Str]) -> Analysis {
+fn stacked_analysis(columns: [Str]) -> Analysis {
   analyze(named_apart(columns.map(stacked)), scheme, lookup)
 }
 
 test "transitions are counted upward" {
-  analysis = analysis_of(["SZMCSZS"])
+  analysis = stacked_analysis(["SZMCSZS"])
   expect analysis.facies == scheme
   expect analysis.observed == [[0, 2, 0, 0], [1, 0, 1, 0], [0, 0, 0, 1], [1, 0, 0, 0]]
   expect analysis.total == 6
 }
 
 test "successive beds of one facies are merged, even under different codes" {
-  expect analysis_of(["SSXSMMMXS"]).observed == analysis_of(["SMS"]).observed
-  expect analysis_of(["SSXSMMMXS"]).total == 2
+  expect stacked_analysis(["SSXSMMMXS"]).observed == stacked_analysis(["SMS"]).observed
+  expect stacked_analysis(["SSXSMMMXS"]).total == 2
 }
 
 test "lost core breaks the chain, whether or not it was logged" {
-  analysis = analysis_of([each("SZ MC", "SZ-MC", "-SZ- -MC-")])
+  analysis = stacked_analysis([each("SZ MC", "SZ-MC", "-SZ- -MC-")])
   expect analysis.observed == [[0, 1, 0, 0], [0, 0, 0, 0], [0, 0, 0, 1], [0, 0, 0, 0]]
 }
 
@@ -26,13 +26,13 @@ test "the thinnest gap breaks the chain" {
 }
 
 test "wells are pooled, but never joined, even where their depths meet" {
-  expect analysis_of(["SM", "SM"]).observed[0][2] == 2
+  expect stacked_analysis(["SM", "SM"]).observed[0][2] == 2
   expect analyze([well([bed(2, 3, "S")]), well([bed(1, 2, "M")])], scheme, lookup).total == 0
 }
 
 test "a study may have no wells, no beds or no facies" {
-  expect analysis_of([]).observed == List.filled(4, List.filled(4, 0))
-  expect analysis_of(["", "S", "--"]).total == 0
+  expect stacked_analysis([]).observed == List.filled(4, List.filled(4, 0))
+  expect stacked_analysis(["", "S", "--"]).total == 0
   expect analyze([stacked("-")], [], lookup).observed == []
 }
 
@@ -55,8 +55,6 @@ test "the option counts one transition across each gap, and says how many" {
 }
 
 test "a gap of any thickness breaks the chain, and the option counts upward across it" {
-  shallowest = Depth.units(Int.min_value())
-  deepest = Depth.units(Int.max_value())
   (top, base) =
     each<(Depth, Depth)>((2, 2.000001), (2, 52), (-400, 12_000), (shallowest + 1, deepest - 1))
 
@@ -76,18 +74,16 @@ test "the option merges one facies across a gap, and doesn't join wells" {
 
 test "probabilities are shares of a row, and zeros for a facies that nothing follows" {
   // Mud only ends a stretch, and there's no coal at all.
-  expect analysis_of(["SZSZSZSM"]).probabilities
+  expect stacked_analysis(["SZSZSZSM"]).probabilities
     == [[0.0, 0.75, 0.25, 0.0], [1.0, 0.0, 0.0, 0.0], [0.0, 0.0, 0.0, 0.0], [0.0, 0.0, 0.0, 0.0]]
 }
 
-fn rounded(row: [F64]) -> Text { row.map(cell => cell.to_fixed(6)).join(" ") }
-
 test "a cycle stands out from chance, in counts and in probabilities" {
-  analysis = analysis_of(["SZMSZMSZMSZMS"])
-  expect rounded(analysis.expected[0]) == "0.000000 2.000000 2.000000 0.000000"
-  expect rounded(analysis.differences[0]) == "0.000000 2.000000 -2.000000 0.000000"
-  expect rounded(analysis.probability_differences[0]) == "0.000000 0.500000 -0.500000 0.000000"
-  expect rounded(analysis.probability_differences[1]) == "-0.500000 0.000000 0.500000 0.000000"
+  analysis = stacked_analysis(["SZMSZMSZMSZMS"])
+  expect rounded(analysis.expected, 6)[0] == "0.000000 2.000000 2.000000 0.000000"
+  expect rounded(analysis.differences, 6)[0] == "0.000000 2.000000 -2.000000 0.000000"
+  expect rounded(analysis.probability_differences, 6)[0] == "0.000000 0.500000 -0.500000 0.000000"
+  expect rounded(analysis.probability_differences, 6)[1] == "-0.500000 0.000000 0.500000 0.000000"
   expect analysis.differences[3] == [0.0, 0.0, 0.0, 0.0]
   expect analysis.probability_differences[3] == [0.0, 0.0, 0.0, 0.0]
 }
@@ -96,7 +92,7 @@ test "a cycle stands out from chance, in counts and in probabilities" {
 fn analysis_by_counts(observed: [List<Int>]) -> Analysis {
   expected = chance.expected_counts(observed)
   Analysis {
-    ..analysis_of([]),
+    ..stacked_analysis([]),
     observed,
     expected,
     differences: List.filled_by(4, from => chance.row_differences(observed[from], expected[from])),

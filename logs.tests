@@ -1,11 +1,6 @@
-import ./fixtures { bed, lookup, scheme, well }
+import ./fixtures { bed, lookup, refusal_of, scheme, well }
 
 fn column_of(beds: [Bed]) -> List<Layer> { read_column(well(beds), scheme, lookup) }
-
-fn refusal_of(beds: [Bed]) -> Text {
-  _ = column_of(beds) catch e { return "{e}" }
-  "accepted"
-}
 
 test "a column runs from base to top, whatever order it was logged in" {
   beds = [bed(-1, 0.5, "M"), bed(0.5, 2, "Z"), bed(2, 3, "S")]
@@ -38,12 +33,12 @@ test "overlapping beds are refused, even if one is lost core or has the same fac
 }
 
 test "a refusal names the well, the bed and what's wrong" {
-  expect refusal_of([bed(1200, 1100.5, "S")])
+  expect refusal_of([well([bed(1200, 1100.5, "S")])])
     == `in well A-1, bed "S" from 1200 to 1100.5 has a base that isn't deeper than its top`
-  expect refusal_of([bed(1, 3, "S"), bed(2.25, 4, "M")])
+  expect refusal_of([well([bed(1, 3, "S"), bed(2.25, 4, "M")])])
     == `in well A-1, bed "S" from 1 to 3 overlaps bed "M" from 2.25 to 4`
-  expect refusal_of([bed(0, 10, "s")])
+  expect refusal_of([well([bed(0, 10, "s")])])
     == `in well A-1, bed "s" from 0 to 10 has a code that the lookup doesn't know`
-  expect refusal_of([bed(1, 2, "L")])
+  expect refusal_of([well([bed(1, 2, "L")])])
     == `in well A-1, bed "L" from 1 to 2 maps to "limestone", which isn't in the facies scheme`
 }

@@ -25,7 +25,7 @@ type Magnitude = Int where 0 <= it <= 12
 // A core's pieces from base to top.
 type Core = List<(Piece, Thickness)>
 
-fn logged(core: Core, seed: u64) -> Well {
+fn shuffled_well(core: Core, seed: u64) -> Well {
   var beds = List<Bed>(), base = Depth.units(300)
   for (piece, thickness) in core {
     top = base - thickness.depth()
@@ -38,8 +38,8 @@ fn logged(core: Core, seed: u64) -> Well {
   Well { name: "model", beds }
 }
 
-fn all_logged(cores: [Core], seed: u64) -> List<Well> {
-  named_apart(cores.map(core => logged(core, seed)))
+fn shuffled_wells(cores: [Core], seed: u64) -> List<Well> {
+  named_apart(cores.map(core => shuffled_well(core, seed)))
 }
 
 // Splits a core into its recovered stretches.
@@ -63,8 +63,6 @@ fn plain_counts(chains: [List<Int>]) -> List<List<Int>> {
   counts
 }
 
-fn is_near(a: F64, b: F64) -> Bool { (a - b).abs() <= 1e-9 }
-
 fn expect_consistent(analysis: Analysis) {
   expect analysis.total == analysis.observed.sum(row => row.sum())
 
@@ -73,8 +71,8 @@ fn expect_consistent(analysis: Analysis) {
   for from, row in analysis.observed {
     expect row[from] == 0 and analysis.expected[from][from] == 0.0
     outgoing = F64(row.sum())
-    expect is_near(analysis.expected[from].sum(), outgoing)
-    expect is_near(analysis.probabilities[from].sum(), if outgoing == 0.0 { 0.0 } else { 1.0 })
+    expect analysis.expected[from].sum().is_near(outgoing, 1e-9)
+    expect analysis.probabilities[from].sum().is_near(if outgoing == 0.0 { 0.0 } else { 1.0 }, 1e-9)
     for to, count in row {
       expected = analysis.expected[from][to]
       expect 0.0 <= expected <= outgoing + 1e-9
@@ -86,13 +84,13 @@ fn expect_consistent(analysis: Analysis) {
       }
 
       expect analysis.probabilities[from][to] == seen
-      expect is_near(analysis.probability_differences[from][to], seen - by_chance)
+      expect analysis.probability_differences[from][to].is_near(seen - by_chance, 1e-9)
     }
   }
 }
 
 test "the counts are the changes within recovered stretches" (cores: List<Core>, seed: u64) {
-  analysis = facies.analyze(all_logged(cores, seed), scheme, lookup)
+  analysis = facies.analyze(shuffled_wells(cores, seed), scheme, lookup)
   expect analysis.observed == plain_counts(cores.flat_map(stretches))
   expect analysis.across_gaps == 0
   expect_consistent(analysis)
@@ -102,7 +100,7 @@ test "the option joins a well's stretches, and reports what that added" (
   cores: List<Core>,
   seed: u64,
 ) {
-  analysis = facies.analyze_across_gaps(all_logged(cores, seed), scheme, lookup)
+  analysis = facies.analyze_across_gaps(shuffled_wells(cores, seed), scheme, lookup)
   expect analysis.observed == plain_counts(cores.map(core => stretches(core).flat_map(s => s)))
 
   within_stretches = plain_counts(cores.flat_map(stretches)).sum(row => row.sum())
@@ -129,7 +127,7 @@ fn without_thin(core: Core, minimum: Depth) -> Core {
 }
 
 fn expect_as_by_hand(cores: [Core], minimum: Depth, seed: u64) {
-  wells = all_logged(cores, seed)
+  wells = shuffled_wells(cores, seed)
   edited = cores.map(core => without_thin(core, minimum))
   left_out = cores.sum(core => core.size) - edited.sum(core => core.size)
 
@@ -159,7 +157,7 @@ test "so it does when every bed is near the minimum" (pieces: List<(Piece, u8)>,
 }
 
 test "a minimum of zero changes nothing" (cores: List<Core>, seed: u64) {
-  wells = all_logged(cores, seed)
+  wells = shuffled_wells(cores, seed)
   broken = facies.analyze(wells, scheme, lookup)
   expect facies.analyze(wells, scheme, lookup, MinThickness(0)) == broken
 

@@ -1,13 +1,12 @@
 import random
 import ./facies { Analysis, BadLevel, OrderTest }
-import ./fixtures { analysis_with, branching, clear_cycle, late_cycle, stacked, unused_facies }
+import ./fixtures {
+  analysis_with, branching, clear_cycle, late_cycle, lettered_scheme, rounded, stacked,
+  unused_facies,
+}
 
 fn tested(counts: [List<Int>], level: F64) -> OrderTest {
   facies.test_order(analysis_with(counts), level)
-}
-
-fn rounded(matrix: [List<F64>], places: u8) -> List<Text> {
-  matrix.map(row => row.map(cell => cell.to_fixed(places)).join(" "))
 }
 
 // Each preferred transition, as its lower facies and then its upper one.
@@ -166,7 +165,7 @@ test "a transition that's exactly at chance in an ordered study is never preferr
 
 // How many of 10,000 random wells of 100 beds are ordered at 0.05, if facies have these shares.
 fn ordered_by_chance(shares: [Size]) -> Int {
-  names = List.filled_by(shares.size, at => "{Char(u8('A' + at))}")
+  names = lettered_scheme(shares.size)
   var urn = List<Text>(), rng = random.new(1), ordered = 0
   for at, share in shares { urn.grow_by(share, names[at]) }
   for _ in 0..10_000 {

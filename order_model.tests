@@ -1,9 +1,7 @@
 // Compares the test for order with a plain model, which is written from its definitions.
 import random
 import ./facies { Analysis, OrderTest, Preferred }
-import ./fixtures { analysis_with }
-
-fn is_near(a: F64, b: F64) -> Bool { (a - b).abs() <= 1e-9 * (1.0 + b.abs()) }
+import ./fixtures { analysis_with, is_relatively_near }
 
 fn plain_binomial_tail(count: Int, trials: Int, chance: F64) -> F64 {
   var tail = 0.0, ways = 1.0
@@ -55,8 +53,11 @@ fn expect_figures(order: OrderTest, analysis: Analysis) {
       if is_untestable or expected == 0.0 {
         expect residual == 0.0 and tail == 1.0
       } else {
-        expect is_near(residual, (F64(count) - expected) / expected.sqrt())
-        expect is_near(tail, plain_binomial_tail(count, row.sum(), expected / F64(row.sum())))
+        expect is_relatively_near(residual, (F64(count) - expected) / expected.sqrt())
+        expect is_relatively_near(
+          tail,
+          plain_binomial_tail(count, row.sum(), expected / F64(row.sum())),
+        )
         chi_square += residual * residual
       }
     }
@@ -67,11 +68,13 @@ fn expect_figures(order: OrderTest, analysis: Analysis) {
     expect order.chi_square == 0.0 and order.p_value == 1.0
 
     // It's said to be untestable because no other matrix has these totals.
-    expect analysis.differences.all(row => row.all(difference => is_near(difference, 0.0)))
+    expect analysis.differences.all(
+      row => row.all(difference => is_relatively_near(difference, 0.0))
+    )
   } else {
     expect order.verdict == if order.p_value <= order.level { :ordered } else { :not_shown }
-    expect order.degrees_of_freedom == freedom and is_near(order.chi_square, chi_square)
-    expect is_near(order.p_value, plain_p_value(chi_square, freedom))
+    expect order.degrees_of_freedom == freedom and is_relatively_near(order.chi_square, chi_square)
+    expect is_relatively_near(order.p_value, plain_p_value(chi_square, freedom))
   }
 }
 

@@ -1,28 +1,13 @@
-// Tries wells that share a name as a caller would, beginning with the owner's cases.
-import ./facies { Analysis, BadLog, Bed, Depth, MinThickness, Well }
-import ./fixtures { bed, lookup, named_apart, well }
-
-const scheme: List<Text> = ["sand", "mud", "coal"]
+// Tries wells that share a name as a caller would.
+import ./chain { Gaps }
+import ./facies { BadLog, Bed, Depth, Well }
+import ./fixtures {
+  analysis_of, bed, deepest, either_analysis, lookup, named_apart, refusal_of, shallowest,
+  short_scheme, well,
+}
 
 const lower_core: List<Bed> = [bed(13, 14, "S"), bed(12, 13, "M")]
 const upper_core: List<Bed> = [bed(11, 12, "C"), bed(10, 11, "S")]
-
-fn analysis_of(wells: [Well], minimum: Depth, bridges: Bool) -> Analysis {
-  if bridges {
-    facies.analyze_across_gaps(wells, scheme, lookup, MinThickness(minimum))
-  } else {
-    facies.analyze(wells, scheme, lookup, MinThickness(minimum))
-  }
-}
-
-fn either_analysis(wells: [Well], minimum: Depth = 0) -> Analysis {
-  analysis_of(wells, minimum, each(false, true))
-}
-
-fn refusal_of(wells: [Well], minimum: Depth = 0) -> Text {
-  _ = either_analysis(wells, minimum) catch e { return "{e}" }
-  "accepted"
-}
 
 test "a log that shows no order is refused if it's given twice" {
   log = well(lower_core + upper_core)
@@ -66,8 +51,8 @@ test "a thin bed or logged lost core can't overlap another core of its well" {
 
 test "one core may fill the depths that another didn't log" {
   wells = [well([bed(13, 14, "S"), bed(10, 11, "M")]), well([bed(11, 13, "C")])]
-  expect facies.analyze(wells, scheme, lookup).total == 0
-  expect facies.analyze_across_gaps(wells, scheme, lookup).observed
+  expect facies.analyze(wells, short_scheme, lookup).total == 0
+  expect facies.analyze_across_gaps(wells, short_scheme, lookup).observed
     == [[0, 1, 0], [0, 0, 0], [0, 0, 0]]
 }
 
@@ -77,8 +62,6 @@ test "a problem within a well is reported before an overlap between two" {
 }
 
 test "many cores of one well may reach the furthest depths" {
-  shallowest = Depth.units(Int.min_value())
-  deepest = Depth.units(Int.max_value())
   wells = [well([bed(1000, deepest, "S")]), well([]), well([bed(shallowest, -1000, "M")])]
     + List.filled_by(2000, at => well([bed(Depth(999 - at), Depth(1000 - at), "C")]))
   expect either_analysis(wells).total == 0
@@ -110,7 +93,7 @@ fn share_a_depth(a: Bed, b: Bed) -> Bool {
 // Each bed that's refused is taken out again, so the wells fill up and their cores interleave.
 test "a study is refused just when it logs a depth twice under one name" (entries: List<Entry>) {
   minimum = each<Depth>(0, 0.000002)
-  bridges = each(false, true)
+  gaps = each(Gaps.all)
   var wells =
     List.filled_by(6, at => Well { name: ["A-1", "A-1", "a-1", "A-1", "B", "B"][at], beds: [] })
   for entry in entries {
@@ -120,10 +103,9 @@ test "a study is refused just when it logs a depth twice under one name" (entrie
     clashes = beds_under(name, wells).filter(other => share_a_depth(new, other))
     wells[entry.place].beds.push(new)
     if clashes.is_empty() {
-      expect analysis_of(wells, minimum, bridges)
-        == analysis_of(named_apart(wells), minimum, bridges)
+      expect analysis_of(wells, gaps, minimum) == analysis_of(named_apart(wells), gaps, minimum)
     } else {
-      expect analysis_of(wells, minimum, bridges) fails BadLog {
+      expect analysis_of(wells, gaps, minimum) fails BadLog {
         well: named,
         bed: one,
         reason: :overlaps(other),

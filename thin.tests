@@ -1,3 +1,5 @@
+import ./fixtures { deepest, shallowest }
+
 fn layer(top: Depth, base: Depth, facies: Size) -> Layer { Layer { top, base, facies } }
 
 fn kept(column: [Layer], minimum: Depth) -> List<Layer> {
@@ -26,8 +28,6 @@ test "layers of one facies are measured together only if they touch" {
 }
 
 test "a run can be thicker than any minimum" {
-  shallowest = Depth.units(Int.min_value())
-  deepest = Depth.units(Int.max_value())
   expect find_thin([layer(0, deepest, 0), layer(shallowest, 0, 0)], deepest) == [false, false]
   expect find_thin([layer(1, deepest, 0), layer(shallowest, 1, 1)], deepest) == [true, false]
 }

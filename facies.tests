@@ -1,4 +1,7 @@
-import ./fixtures { bed, deepest, lookup, named_apart, rounded, scheme, shallowest, stacked, well }
+import ./fixtures {
+  bed, deepest, either_analysis, lookup, named_apart, refusal_of, rounded, scheme, shallowest,
+  stacked, well,
+}
 
 fn stacked_analysis(columns: [Str]) -> Analysis {
   analyze(named_apart(columns.map(stacked)), scheme, lookup)
@@ -44,6 +47,24 @@ test "one bad log refuses the whole study" {
 test "a scheme that lists a facies twice is refused" {
   expect analyze([], ["sand", "mud", "sand"], lookup) fails RepeatedFacies { name: "sand" }
   expect "{RepeatedFacies { name: "sand" }}" == `the facies scheme lists "sand" twice`
+}
+
+test "a repeated facies is reported before a bad log" {
+  expect either_analysis([well([bed(2, 1, "S")])], names: [
+    "sand", "mud", "sand",
+  ]) fails RepeatedFacies { name: "sand" }
+}
+
+test "in a well, no thickness is reported before an overlap, and that before an unknown code" {
+  beds: List<Bed> = [bed(5, 6, "Xx"), bed(1, 3, "S"), bed(2, 4, "M")]
+  expect refusal_of([well(beds)]) == `in well A-1, bed "S" from 1 to 3 overlaps bed "M" from 2 to 4`
+  expect refusal_of([well(beds + [bed(8, 8, "C")])])
+    == `in well A-1, bed "C" from 8 to 8 has a base that isn't deeper than its top`
+}
+
+test "the first well that has a problem is the one reported" {
+  expect refusal_of([Well { name: "B-2", beds: [bed(5, 6, "Xx")] }, well([bed(8, 8, "C")])])
+    == `in well B-2, bed "Xx" from 5 to 6 has a code that the lookup doesn't know`
 }
 
 test "the option counts one transition across each gap, and says how many" {

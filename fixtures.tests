@@ -9,14 +9,16 @@ pub const short_scheme: List<Text> = ["sand", "mud", "coal"]
 pub const shallowest = Depth.units(Int.min_value())
 pub const deepest = Depth.units(Int.max_value())
 
-// Some codes share a facies, so beds can repeat under different codes.
+// Some codes share a facies, so beds can repeat under different codes. Limestone and heterolithic
+// are in neither scheme.
 pub fn lookup(code: Str) -> Meaning {
   match code {
-    "S" | "X" => :facies("sand")
+    "S" | "X" | "sand" => :facies("sand")
     "Z" => :facies("silt")
-    "M" | "F" => :facies("mud")
+    "M" | "F" | "mud" => :facies("mud")
     "C" => :facies("coal")
     "L" => :facies("limestone")
+    "Hs" | "Hm" => :facies("heterolithic")
     "-" => :lost_core
     else => :unknown
   }

@@ -1,12 +1,13 @@
 // Tries a minimum thickness as a caller would.
+import ./chain { Gaps }
 import ./facies { BadLog, Bed, Depth, MinThickness, NegativeMinimum, Well }
 import ./fixtures { analysis_of, bed, either_analysis, lookup, named_apart, short_scheme, well }
 
 const no_counts: List<List<Int>> = [[0, 0, 0], [0, 0, 0], [0, 0, 0]]
 
 // Reads codes and thicknesses from the base up, as in "S 1, M 0.02". No bed covers a "gap".
-fn logged(intervals: Str) -> Well {
-  var beds = List<Bed>(), base = Depth(100)
+fn logged(intervals: Str, take base: Depth = 100) -> Well {
+  var beds = List<Bed>()
   for interval in intervals.split(',') {
     [code, thickness] = interval.words().list() else panic("an interval has two words")
     top = base - (Depth.read(thickness) else panic("a thickness is a number"))
@@ -38,6 +39,21 @@ test "a thin bed's neighbours touch, with no gap between them" {
 test "thin beds in a row all go, and don't add up once what's between them has" {
   analysis = analysis_of([logged("S 1, M 0.03, C 0.04, F 0.03, X 1")], :broken, 0.05)
   expect analysis.observed == no_counts and analysis.beds_left_out == 3
+}
+
+// Sand, then a hundred laminae that have these codes by turns, then coal.
+fn laminated(lowest: Str, next: Str) -> Well {
+  logged("S 1, {"{lowest} 0.02, {next} 0.02, ".repeat(50)}C 1", base: 14)
+}
+
+test "a thick unit of laminae is left out whole, unless it has a facies of its own" {
+  gaps = each(Gaps.all)
+  lost = analysis_of([laminated("M", "S")], gaps, 0.05)
+  expect lost.observed == [[0, 0, 1], [0, 0, 0], [0, 0, 0]] and lost.beds_left_out == 100
+
+  kept = analysis_of([laminated("Hm", "Hs")], gaps, 0.05, short_scheme + ["heterolithic"])
+  expect kept.observed == [[0, 0, 0, 1], [0, 0, 0, 0], [0, 0, 0, 0], [0, 0, 1, 0]]
+  expect kept.beds_left_out == 0
 }
 
 test "exactly the minimum is thick enough" {

@@ -1,7 +1,8 @@
 import random
-import ./facies { Analysis, BadLevel, OrderTest }
+import ./chain { Gaps }
+import ./facies { Analysis, BadLevel, OrderTest, Succession }
 import ./fixtures {
-  analysis_with, branching, clear_cycle, late_cycle, lettered_scheme, rounded, stacked,
+  analysis_of, analysis_with, branching, clear_cycle, late_cycle, lettered_scheme, rounded, stacked,
   unused_facies,
 }
 
@@ -10,7 +11,9 @@ fn tested(counts: [List<Int>], level: F64) -> OrderTest {
 }
 
 // Each preferred transition, as its lower facies and then its upper one.
-fn arrows(order: OrderTest) -> List<Text> { order.preferred.map(step => step.lower + step.upper) }
+fn arrows(order: OrderTest, between: Str = "") -> List<Text> {
+  order.preferred.map(step => "{step.lower}{between}{step.upper}")
+}
 
 test "a clear cycle is ordered" {
   order = tested(clear_cycle, 0.05)
@@ -54,6 +57,22 @@ test "a facies that never occurs changes nothing" {
   expect order.tail_probabilities
     == plain.tail_probabilities.map(row => row + [1.0]) + [List.filled(4, 1.0)]
   expect order.preferred == plain.preferred
+}
+
+test "the scheme's order only moves things round" {
+  gaps = each(Gaps.all)
+  wells = [stacked("SMCSMCS")]
+  turned = analysis_of(wells, gaps, names: ["coal", "mud", "sand"])
+  expect turned.observed == [[0, 0, 2], [2, 0, 0], [0, 2, 0]]
+
+  orders = [facies.test_order(turned, 0.3), facies.test_order(analysis_of(wells, gaps), 0.3)]
+  expect arrows(orders[0], " to ") == ["coal to sand", "mud to coal", "sand to mud"]
+  expect arrows(orders[1], " to ") == ["sand to mud", "mud to coal", "coal to sand"]
+  for order in orders {
+    expect order.verdict is :ordered and order.p_value.to_fixed(4) == "0.0143"
+    expect facies.typical_succession(order, "sand")
+      == Succession { facies: ["sand", "mud", "coal"], returns_to: "sand" }
+  }
 }
 
 test "one striking cell in noise doesn't show order" {

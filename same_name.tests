@@ -32,6 +32,33 @@ test "two cores of one well may touch, and each is its own chain" {
   expect analysis.total == 2 and analysis.across_gaps == 0
 }
 
+test "a bed that's split between two cores is measured in each by itself" {
+  gaps = each(Gaps.all)
+  lower: List<Bed> = [bed(12.03, 13, "S"), bed(12, 12.03, "M")]
+  upper: List<Bed> = [bed(11.97, 12, "M"), bed(11, 11.97, "C")]
+  split = analysis_of([well(lower), well(upper)], gaps, 0.05)
+  expect split.total == 0 and split.beds_left_out == 2
+
+  whole = analysis_of([well(lower + upper)], gaps, 0.05)
+  expect whole.observed == [[0, 1, 0], [0, 0, 1], [0, 0, 0]] and whole.beds_left_out == 0
+}
+
+test "the depths between two cores aren't lost core that can be counted across" {
+  higher_core: List<Bed> = [bed(9, 10, "C"), bed(8, 9, "S")]
+  apart = either_analysis([well(lower_core), well(higher_core)])
+  expect apart.observed == [[0, 1, 0], [0, 0, 0], [1, 0, 0]] and apart.across_gaps == 0
+
+  whole = [well(lower_core + higher_core)]
+  expect analysis_of(whole, :broken) == apart
+  bridged = analysis_of(whole, :bridged)
+  expect bridged.observed == [[0, 1, 0], [0, 0, 1], [1, 0, 0]] and bridged.across_gaps == 1
+}
+
+test "an overlap above the datum is refused and named" {
+  expect refusal_of([well([bed(-3, -1.5, "sand")]), well([bed(-1.75, 0, "mud")])])
+    == `in well A-1, bed "sand" from -3 to -1.5 overlaps bed "mud" from -1.75 to 0`
+}
+
 test "the least overlap is refused and named, however the wells are listed" {
   wells = [
     well(lower_core),

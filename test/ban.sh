@@ -35,13 +35,8 @@ pub type Meaning
 pub data BadLog
 pub type Reason"
 
-package=$PWD
-importer=$(mktemp -d)
-trap 'rm -r "$importer"' EXIT
-cd "$importer"
-mkdir src
-cp "$package/package.stet" .
-stet add "$package" lab/facies
+. test/support/importer.sh
+enter_importer_of "$package" lab/facies
 
 # Writes a program that prints how many transitions the function $1 finds in a core with one gap.
 # It tests them for order too. Any $2 follows the function's other arguments.

@@ -2,14 +2,8 @@
 # An importer isn't warned of any guard, and can call every function from code that must not panic.
 set -e
 
-package=$PWD
-importer=$(mktemp -d)
-trap 'rm -r "$importer"' EXIT
-cd "$importer"
-mkdir src
-cp "$package/package.stet" .
-stet add "$package" lab/facies > report 2>&1 || { cat report; exit 1; }
-if grep 'unproved guard' report; then exit 1; fi
+. test/support/importer.sh
+enter_importer_of "$package" lab/facies
 
 # An importer's release proves again that our code can't panic, and what else the program calls can
 # decide whether it does. So this one calls all of the package, and much of std besides.

@@ -2,24 +2,15 @@
 # A package that's built on this one can be added to a project, whose program must not panic.
 set -e
 
-package=$PWD
-work=$(mktemp -d)
-trap 'rm -r "$work"' EXIT
-
-mkdir "$work/basin"
-cd "$work/basin"
-cp "$package/package.stet" .
-stet add "$package" lab/facies > report 2>&1 || { cat report; exit 1; }
-rm report
+. test/support/importer.sh
+enter_importer_of "$package" lab/facies
+basin=$PWD
+rmdir src
 
 # Makes standard input the body of the package lab/basin, and adds that to a new project.
 expect_added() {
-  { printf 'pub module\n\nimport lab/facies\n\n'; cat; } > "$work/basin/basin.stet"
-  cd "$(mktemp -d "$work/project.XXXXXX")"
-  mkdir src
-  cp "$package/package.stet" .
-  stet add "$work/basin" lab/basin > report 2>&1 || { cat report; exit 1; }
-  if grep -E 'error:|unproved' report; then exit 1; fi
+  { printf 'pub module\n\nimport lab/facies\n\n'; cat; } > "$basin/basin.stet"
+  enter_importer_of "$basin" lab/basin
 }
 
 expect_added <<END

@@ -69,16 +69,6 @@ proof fn a_change_goes_upward(
   }
 }
 
-// Whether a well's changes, with a minimum of zero, are those between its beds as they were logged.
-spec fn is_as_logged(well: Well, scheme: [Text], lookup: readonly fn(Str) -> Meaning) -> Bool {
-  layers = logs.recovered(well.beds, scheme, lookup)
-  every region: Region {
-    thin.changes(layers, 0, false, region) == logs.logged_changes(well.beds, region, scheme, lookup)
-      and thin.changes(layers, 0, true, region)
-        == logs.logged_gap_changes(well.beds, region, scheme, lookup)
-  }
-}
-
 proof fn zero_changes_nothing(wells: [Well], scheme: [Text], lookup: readonly fn(Str) -> Meaning) {
   claim if every well in wells { is_as_logged(well, scheme, lookup) } {
     every region: Region {

@@ -17,9 +17,9 @@ pub data RepeatedFacies
 pub type MinThickness
 pub fn MinThickness.new
 pub data NegativeMinimum
-pub type Analysis
 pub fn analyze
 pub restricted fn analyze_across_gaps
+pub type Analysis
 pub data BadLevel
 pub type Verdict
 pub data Preferred

@@ -50,11 +50,13 @@ fn summarize(found: [chain.Transition], scheme: [Text], beds_left_out: Int) -> A
   }
 
   claim result.facies == scheme and result.beds_left_out == beds_left_out
-  claim result.total == chain.unbroken(found, :whole) + result.across_gaps
-  claim result.across_gaps == chain.bridging(found, :whole)
+  claim result.total == chain.count_in(found, :touching, :whole) + result.across_gaps
+  claim result.across_gaps == chain.count_in(found, :across_gap, :whole)
   claim every from, row in result.observed {
     every to, count in row {
-      count == chain.unbroken(found, :cell(from, to)) + chain.bridging(found, :cell(from, to))
+      count
+        == chain.count_in(found, :touching, :cell(from, to))
+          + chain.count_in(found, :across_gap, :cell(from, to))
     }
   }
 
@@ -79,7 +81,7 @@ fn summarize(found: [chain.Transition], scheme: [Text], beds_left_out: Int) -> A
     differences,
     probability_differences,
     total: found.size,
-    across_gaps: found.count(step => step.spans_gap),
+    across_gaps: found.count(step => step.contact is :across_gap),
     beds_left_out,
   }
 }

@@ -1,38 +1,28 @@
 // Finds the upward transitions in a column, and counts them in a matrix.
 
 import ./logs { Layer, Region }
+import ./lost_core { Contact, Gaps }
 
 // Transitions are found in a list, which has room for this many.
 pub const max_total = 1 << 48
 
-pub data Transition { from: Size, to: Size, spans_gap: Bool }
-
-// What lost core does to the chain.
-pub type Gaps = broken | bridged
+pub data Transition { from: Size, to: Size, contact: Contact }
 
 // Returns the changes of facies from base to top. Successive layers of one facies give none, which
 // is what merges them.
 pub fn transitions(column: [Layer], gaps: Gaps) -> List<Transition> {
-  claim every step in result {
-    step.from != step.to and (gaps is :bridged or not step.spans_gap)
-  }
-
-  claim every region: Region {
-    unbroken(result, region) == logs.column_changes(column, region)
-  }
-
-  claim if gaps is :bridged {
-    every region: Region {
-      bridging(result, region) == logs.column_gap_changes(column, region)
-    }
+  claim every step in result { step.from != step.to }
+  claim every contact: Contact, region: Region {
+    count_in(result, contact, region)
+      == gaps.counted(contact, logs.column_changes(column, contact, region))
   }
 
   var found = List<Transition>()
   for at, above in column {
     below = column.get(at - 1) else continue
-    spans_gap = below.top != above.base
-    if below.facies != above.facies and (gaps is :bridged or not spans_gap) {
-      found.push(Transition { from: below.facies, to: above.facies, spans_gap })
+    contact: Contact = if below.top == above.base { :touching } else { :across_gap }
+    if below.facies != above.facies and (gaps is :bridged or contact is :touching) {
+      found.push(Transition { from: below.facies, to: above.facies, contact })
     }
   }
 
@@ -65,12 +55,7 @@ pub spec fn are_counts(matrix: [List<Int>]) -> Bool {
   }
 }
 
-// The number of transitions in a region that span no gap.
-pub spec fn unbroken(found: [Transition], region: Region) -> Int {
-  found.count(step => not step.spans_gap and region.has_change(step.from, step.to))
-}
-
-// The number of transitions in a region that span a gap.
-pub spec fn bridging(found: [Transition], region: Region) -> Int {
-  found.count(step => step.spans_gap and region.has_change(step.from, step.to))
+// The number of transitions in a region that have this contact.
+pub spec fn count_in(found: [Transition], contact: Contact, region: Region) -> Int {
+  found.count(step => step.contact == contact and region.has_change(step.from, step.to))
 }

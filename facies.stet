@@ -15,6 +15,7 @@ part analysis, order, pipeline, rules, succession, proofs/facies
 import ./chain
 import ./chance
 import ./logs { Region }
+import ./lost_core { Contact, Gaps }
 import ./namesakes
 import ./probability
 import ./tails
@@ -85,7 +86,7 @@ pub fn analyze(
   // With no minimum, every bed counts, just as it was logged.
   claim if succeeds and minimum.value == 0 {
     result.beds_left_out == 0
-      and result.total == changes(wells, :whole, scheme, lookup)
+      and result.total == changes(wells, :touching, :whole, scheme, lookup)
       and has_only_changes(result.observed, wells, scheme, lookup)
   }
 
@@ -106,7 +107,7 @@ pub fn analyze(
           thin.shows_succession(
             logs.recovered(well.beds, scheme, lookup),
             minimum.value,
-            false,
+            :broken,
             from,
             to,
           )
@@ -115,7 +116,7 @@ pub fn analyze(
     }
   }
 
-  proof changes_are_successions(wells, scheme, lookup, minimum.value, false)
+  proof changes_are_successions(wells, scheme, lookup, minimum.value, :broken)
   proof zero_changes_nothing(wells, scheme, lookup)
   proof sound_studies_log_once(wells, scheme, lookup)
   proof changes_are_contacts(wells, scheme, lookup)
@@ -145,8 +146,8 @@ pub restricted fn analyze_across_gaps(
   // With no minimum, every bed counts, just as it was logged.
   claim if succeeds and minimum.value == 0 {
     result.beds_left_out == 0
-      and result.total == changes(wells, :whole, scheme, lookup) + result.across_gaps
-      and result.across_gaps == gap_changes(wells, :whole, scheme, lookup)
+      and result.total == changes(wells, :touching, :whole, scheme, lookup) + result.across_gaps
+      and result.across_gaps == changes(wells, :across_gap, :whole, scheme, lookup)
       and has_gap_changes_too(result.observed, wells, scheme, lookup)
   }
 
@@ -167,7 +168,7 @@ pub restricted fn analyze_across_gaps(
           thin.shows_succession(
             logs.recovered(well.beds, scheme, lookup),
             minimum.value,
-            true,
+            :bridged,
             from,
             to,
           )
@@ -176,8 +177,7 @@ pub restricted fn analyze_across_gaps(
     }
   }
 
-  proof changes_are_successions(wells, scheme, lookup, minimum.value, false)
-  proof changes_are_successions(wells, scheme, lookup, minimum.value, true)
+  proof changes_are_successions(wells, scheme, lookup, minimum.value, :bridged)
   proof zero_changes_nothing(wells, scheme, lookup)
   proof sound_studies_log_once(wells, scheme, lookup)
   proof changes_go_upward(wells, scheme, lookup)

@@ -1,7 +1,7 @@
 // The schemes, the lookup and the helpers that the other tests share.
-import ./chain { Gaps }
 import ./facies { Analysis, MinThickness }
 import ./logs { Bed, Depth, Meaning, Well }
+import ./lost_core { Gaps }
 
 pub const scheme: List<Text> = ["sand", "silt", "mud", "coal"]
 pub const short_scheme: List<Text> = ["sand", "mud", "coal"]

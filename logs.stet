@@ -1,6 +1,8 @@
 // Checks a well's log, and turns it into a column of the study's facies from base to top.
 
-part proofs/gaps, proofs/logs
+part proofs/logs
+
+import ./lost_core { Contact }
 
 // A depth below the well's datum, in any unit. It's exact because a float's rounding would open
 // gaps between beds that touch.
@@ -56,14 +58,9 @@ pub fn read_column(well: Well, scheme: [Text], lookup: readonly fn(Str) -> Meani
   }
 
   claim if succeeds {
-    every region: Region {
-      column_changes(result, region) == logged_changes(well.beds, region, scheme, lookup)
-    }
-  }
-
-  claim if succeeds {
-    every region: Region {
-      column_gap_changes(result, region) == logged_gap_changes(well.beds, region, scheme, lookup)
+    every contact: Contact, region: Region {
+      column_changes(result, contact, region)
+        == logged_changes(well.beds, contact, region, scheme, lookup)
     }
   }
 
@@ -84,18 +81,12 @@ pub fn read_column(well: Well, scheme: [Text], lookup: readonly fn(Str) -> Meani
     }
   }
 
-  prove every region: Region {
-    column_changes(column, region) == logged_changes(well.beds, region, scheme, lookup)
+  prove every contact: Contact, region: Region {
+    column_changes(column, contact, region)
+      == logged_changes(well.beds, contact, region, scheme, lookup)
   } by {
-    stacked_changes(beds, region, scheme, lookup)
-    order_is_ignored(beds, well.beds, region, scheme, lookup)
-  }
-
-  prove every region: Region {
-    column_gap_changes(column, region) == logged_gap_changes(well.beds, region, scheme, lookup)
-  } by {
-    stacked_gap_changes(beds, region, scheme, lookup)
-    gaps_ignore_order(beds, well.beds, region, scheme, lookup)
+    stacked_changes(beds, contact, region, scheme, lookup)
+    changes_ignore_order(beds, well.beds, contact, region, scheme, lookup)
   }
 
   proof layers_are_stacked(beds, scheme, lookup)
@@ -196,77 +187,35 @@ pub spec fn Region.has_change(self, from: Int, to: Int) -> Bool {
   }
 }
 
-// The number of changes of facies where one recovered bed lies directly on another. It tries every
-// pair of beds, so it owes nothing to how the code sorts them or finds gaps.
+// The number of changes of facies where one recovered bed lies on another with this contact. It
+// tries every pair of beds, so it owes nothing to how the code sorts them or finds gaps.
 pub spec fn logged_changes(
   beds: [Bed],
+  contact: Contact,
   region: Region,
   scheme: [Text],
   lookup: readonly fn(Str) -> Meaning,
 ) -> Int {
-  beds.sum(below => beds.count(above => is_change(below, above, region, scheme, lookup)))
+  beds.sum(
+    below => beds.count(above => is_change(below, above, beds, contact, region, scheme, lookup))
+  )
 }
 
 spec fn is_change(
   below: Bed,
   above: Bed,
+  beds: [Bed],
+  contact: Contact,
   region: Region,
   scheme: [Text],
   lookup: readonly fn(Str) -> Meaning,
 ) -> Bool {
-  below.top == above.base
-    and facies_of(below, scheme, lookup) is some(from)
-    and facies_of(above, scheme, lookup) is some(to)
-    and region.has_change(from, to)
-}
+  has_contact = match contact {
+    :touching => below.top == above.base
+    :across_gap => above.base < below.top and is_lost(above.base, below.top, beds, scheme, lookup)
+  }
 
-spec fn facies_of(bed: Bed, scheme: [Text], lookup: readonly fn(Str) -> Meaning) -> Int? {
-  if lookup(bed.code) is :facies(name) { scheme.find(name) } else { none }
-}
-
-// A layer for each bed that isn't lost core, in the order that they were logged.
-pub spec fn recovered(beds: [Bed], scheme: [Text], lookup: readonly fn(Str) -> Meaning) -> [Layer] {
-  beds
-    .filter(bed => facies_of(bed, scheme, lookup) is not none)
-    .map(bed => layer_of(bed, scheme, lookup))
-}
-
-// It only has a default because a spec needs a value for every input.
-spec fn layer_of(bed: Bed, scheme: [Text], lookup: readonly fn(Str) -> Meaning) -> Layer {
-  place = facies_of(bed, scheme, lookup) else 0
-  Layer { top: bed.top, base: bed.base, facies: if 0 <= place <= 1 << 48 { place } else { 0 } }
-}
-
-// The same number, for layers that are already in order.
-pub spec fn column_changes(column: [Layer], region: Region) -> Int {
-  if column.size < 2 { return 0 }
-  below = column[column.size - 2]
-  above = column[column.size - 1]
-  column_changes(column[..column.size - 1], region)
-    + Int(below.top == above.base and region.has_change(below.facies, above.facies))
-}
-
-// The number of changes of facies where one recovered bed lies above another with only lost core
-// between them, however thick. It too tries every pair of beds.
-pub spec fn logged_gap_changes(
-  beds: [Bed],
-  region: Region,
-  scheme: [Text],
-  lookup: readonly fn(Str) -> Meaning,
-) -> Int {
-  beds.sum(below => beds.count(above => is_gap_change(beds, below, above, region, scheme, lookup)))
-}
-
-spec fn is_gap_change(
-  beds: [Bed],
-  below: Bed,
-  above: Bed,
-  region: Region,
-  scheme: [Text],
-  lookup: readonly fn(Str) -> Meaning,
-) -> Bool {
-  above.base < below.top
-    and is_lost(above.base, below.top, beds, scheme, lookup)
+  has_contact
     and facies_of(below, scheme, lookup) is some(from)
     and facies_of(above, scheme, lookup) is some(to)
     and region.has_change(from, to)
@@ -285,11 +234,34 @@ spec fn is_lost(
   }
 }
 
-// The same number, for layers that are already in order.
-pub spec fn column_gap_changes(column: [Layer], region: Region) -> Int {
+// The same number as logged_changes, for layers that are already in order.
+pub spec fn column_changes(column: [Layer], contact: Contact, region: Region) -> Int {
   if column.size < 2 { return 0 }
   below = column[column.size - 2]
   above = column[column.size - 1]
-  column_gap_changes(column[..column.size - 1], region)
-    + Int(below.top != above.base and region.has_change(below.facies, above.facies))
+  column_changes(column[..column.size - 1], contact, region) + Int(
+    contact_at(below.top, above.base) == contact and region.has_change(below.facies, above.facies)
+  )
+}
+
+// The contact between a layer's top and the base of the next one up.
+pub spec fn contact_at(top: Depth, next_base: Depth) -> Contact {
+  if top == next_base { :touching } else { :across_gap }
+}
+
+spec fn facies_of(bed: Bed, scheme: [Text], lookup: readonly fn(Str) -> Meaning) -> Int? {
+  if lookup(bed.code) is :facies(name) { scheme.find(name) } else { none }
+}
+
+// A layer for each bed that isn't lost core, in the order that they were logged.
+pub spec fn recovered(beds: [Bed], scheme: [Text], lookup: readonly fn(Str) -> Meaning) -> [Layer] {
+  beds
+    .filter(bed => facies_of(bed, scheme, lookup) is not none)
+    .map(bed => layer_of(bed, scheme, lookup))
+}
+
+// It only has a default because a spec needs a value for every input.
+spec fn layer_of(bed: Bed, scheme: [Text], lookup: readonly fn(Str) -> Meaning) -> Layer {
+  place = facies_of(bed, scheme, lookup) else 0
+  Layer { top: bed.top, base: bed.base, facies: if 0 <= place <= 1 << 48 { place } else { 0 } }
 }

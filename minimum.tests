@@ -1,7 +1,7 @@
 // Tries a minimum thickness as a caller would.
-import ./chain { Gaps }
 import ./facies { BadLog, Bed, Depth, MinThickness, NegativeMinimum, Well }
 import ./fixtures { analysis_of, bed, either_analysis, lookup, named_apart, short_scheme, well }
+import ./lost_core { Gaps }
 
 const no_counts: List<List<Int>> = [[0, 0, 0], [0, 0, 0], [0, 0, 0]]
 

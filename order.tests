@@ -1,10 +1,10 @@
 import random
-import ./chain { Gaps }
 import ./facies { Analysis, BadLevel, OrderTest, Succession }
 import ./fixtures {
   analysis_of, analysis_with, branching, clear_cycle, late_cycle, lettered_scheme, rounded, stacked,
   unused_facies,
 }
+import ./lost_core { Gaps }
 
 fn tested(counts: [List<Int>], level: F64) -> OrderTest {
   facies.test_order(analysis_with(counts), level)

@@ -4,7 +4,7 @@ part of facies
 
 // This has to stay private, or an importer could bridge gaps in spite of a ban.
 fn analyze_with(
-  gaps: chain.Gaps,
+  gaps: Gaps,
   wells: [Well],
   scheme: [Text],
   lookup: readonly fn(Str) -> Meaning,
@@ -26,18 +26,11 @@ fn analyze_with(
   check_scheme(scheme)
   var found = List<chain.Transition>(), left_out = List<logs.Layer>()
   for at, well in wells {
-    invariant every region: Region {
-      chain.unbroken(found, region)
-        == thick_changes(wells[..at], false, region, scheme, lookup, minimum)
-    }
-
-    invariant every region: Region {
-      chain.bridging(found, region)
-        == if gaps is :bridged {
-          thick_changes(wells[..at], true, region, scheme, lookup, minimum)
-        } else {
-          0
-        }
+    invariant every contact: Contact, region: Region {
+      chain.count_in(found, contact, region) == gaps.counted(
+        contact,
+        thick_changes(wells[..at], contact, region, scheme, lookup, minimum),
+      )
     }
 
     invariant left_out.size == thin_beds(wells[..at], scheme, lookup, minimum)
@@ -54,7 +47,7 @@ fn analyze_with(
 
 // The whole log is checked before any bed is left out.
 fn well_transitions(
-  gaps: chain.Gaps,
+  gaps: Gaps,
   well: Well,
   scheme: [Text],
   lookup: readonly fn(Str) -> Meaning,
@@ -72,15 +65,9 @@ fn well_transitions(
   }
 
   claim if succeeds {
-    every region: Region {
-      chain.unbroken(result, region) == thin.changes(layers, minimum, false, region)
-    }
-  }
-
-  claim if succeeds {
-    every region: Region {
-      chain.bridging(result, region)
-        == if gaps is :bridged { thin.changes(layers, minimum, true, region) } else { 0 }
+    every contact: Contact, region: Region {
+      chain.count_in(result, contact, region)
+        == gaps.counted(contact, thin.changes(layers, minimum, contact, region))
     }
   }
 

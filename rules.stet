@@ -40,7 +40,7 @@ spec fn has_no_repeats(scheme: [Text]) -> Bool {
 // cell, and nothing else, and says how many beds were too thin.
 spec fn counts_thick_beds(
   analysis: Analysis,
-  gaps: chain.Gaps,
+  gaps: Gaps,
   wells: [Well],
   scheme: [Text],
   lookup: readonly fn(Str) -> Meaning,
@@ -48,22 +48,16 @@ spec fn counts_thick_beds(
 ) -> Bool {
   analysis.beds_left_out == thin_beds(wells, scheme, lookup, minimum)
     and analysis.total
-      == thick_changes(wells, false, :whole, scheme, lookup, minimum) + analysis.across_gaps
-    and analysis.across_gaps
-      == (if gaps is :bridged {
-        thick_changes(wells, true, :whole, scheme, lookup, minimum)
-      } else {
-        0
-      })
+      == thick_changes(wells, :touching, :whole, scheme, lookup, minimum) + analysis.across_gaps
+    and analysis.across_gaps == gaps.counted(
+      :across_gap,
+      thick_changes(wells, :across_gap, :whole, scheme, lookup, minimum),
+    )
     and every from, row in analysis.observed {
       every to, count in row {
-        count
-          == thick_changes(wells, false, :cell(from, to), scheme, lookup, minimum)
-            + if gaps is :bridged {
-              thick_changes(wells, true, :cell(from, to), scheme, lookup, minimum)
-            } else {
-              0
-            }
+        touching = thick_changes(wells, :touching, :cell(from, to), scheme, lookup, minimum)
+        across = thick_changes(wells, :across_gap, :cell(from, to), scheme, lookup, minimum)
+        count == touching + gaps.counted(:across_gap, across)
       }
     }
 }
@@ -78,28 +72,29 @@ spec fn thin_beds(
   wells.sum(well => thin.thin_count(logs.recovered(well.beds, scheme, lookup), minimum))
 }
 
-// The number of changes of facies between the other beds, either across lost core or not.
+// The number of changes of facies between the other beds, that have this contact.
 spec fn thick_changes(
   wells: [Well],
-  spans_gap: Bool,
+  contact: Contact,
   region: Region,
   scheme: [Text],
   lookup: readonly fn(Str) -> Meaning,
   minimum: Depth,
 ) -> Int {
   wells.sum(
-    well => thin.changes(logs.recovered(well.beds, scheme, lookup), minimum, spans_gap, region)
+    well => thin.changes(logs.recovered(well.beds, scheme, lookup), minimum, contact, region)
   )
 }
 
-// The number of changes of facies within the wells' recovered stretches.
+// The number of changes of facies between the beds as they were logged, that have this contact.
 spec fn changes(
   wells: [Well],
+  contact: Contact,
   region: Region,
   scheme: [Text],
   lookup: readonly fn(Str) -> Meaning,
 ) -> Int {
-  wells.sum(well => logs.logged_changes(well.beds, region, scheme, lookup))
+  wells.sum(well => logs.logged_changes(well.beds, contact, region, scheme, lookup))
 }
 
 // Whether each cell counts its own changes within recovered stretches, and nothing else.
@@ -110,18 +105,10 @@ spec fn has_only_changes(
   lookup: readonly fn(Str) -> Meaning,
 ) -> Bool {
   every from, row in observed {
-    every to, count in row { count == changes(wells, :cell(from, to), scheme, lookup) }
+    every to, count in row {
+      count == changes(wells, :touching, :cell(from, to), scheme, lookup)
+    }
   }
-}
-
-// The number of changes of facies across the wells' lost core.
-spec fn gap_changes(
-  wells: [Well],
-  region: Region,
-  scheme: [Text],
-  lookup: readonly fn(Str) -> Meaning,
-) -> Int {
-  wells.sum(well => logs.logged_gap_changes(well.beds, region, scheme, lookup))
 }
 
 // Whether each cell counts its own changes, within stretches and across gaps, and nothing else.
@@ -134,8 +121,8 @@ spec fn has_gap_changes_too(
   every from, row in observed {
     every to, count in row {
       count
-        == changes(wells, :cell(from, to), scheme, lookup)
-          + gap_changes(wells, :cell(from, to), scheme, lookup)
+        == changes(wells, :touching, :cell(from, to), scheme, lookup)
+          + changes(wells, :across_gap, :cell(from, to), scheme, lookup)
     }
   }
 }
@@ -168,9 +155,8 @@ spec fn shows_order(well: Well, from: Str, to: Str, lookup: readonly fn(Str) -> 
 // Whether a well's changes, with a minimum of zero, are those between its beds as they were logged.
 spec fn is_as_logged(well: Well, scheme: [Text], lookup: readonly fn(Str) -> Meaning) -> Bool {
   layers = logs.recovered(well.beds, scheme, lookup)
-  every region: Region {
-    thin.changes(layers, 0, false, region) == logs.logged_changes(well.beds, region, scheme, lookup)
-      and thin.changes(layers, 0, true, region)
-        == logs.logged_gap_changes(well.beds, region, scheme, lookup)
+  every contact: Contact, region: Region {
+    thin.changes(layers, 0, contact, region)
+      == logs.logged_changes(well.beds, contact, region, scheme, lookup)
   }
 }

@@ -1,10 +1,10 @@
 // Tries wells that share a name as a caller would.
-import ./chain { Gaps }
 import ./facies { BadLog, Bed, Depth, Well }
 import ./fixtures {
   analysis_of, bed, deepest, either_analysis, lookup, named_apart, refusal_of, shallowest,
   short_scheme, well,
 }
+import ./lost_core { Gaps }
 
 const lower_core: List<Bed> = [bed(13, 14, "S"), bed(12, 13, "M")]
 const upper_core: List<Bed> = [bed(11, 12, "C"), bed(10, 11, "S")]

@@ -3,6 +3,7 @@
 part proofs/thick, proofs/thin
 
 import ./logs { Depth, Layer, Region }
+import ./lost_core { Contact, Gaps }
 
 // Returns the layers that remain, and adds the others to left_out. A layer is stretched up over the
 // thin ones that lie on it, so it touches whatever they touched. It's never stretched over lost
@@ -102,10 +103,10 @@ pub spec fn thin_count(layers: [Layer], minimum: Depth) -> Int {
   layers.count(layer => is_thin(layer, layers, minimum))
 }
 
-// The number of changes of facies between the layers that remain, either across lost core or not.
-pub spec fn changes(layers: [Layer], minimum: Depth, spans_gap: Bool, region: Region) -> Int {
+// The number of changes of facies between the layers that remain, that have this contact.
+pub spec fn changes(layers: [Layer], minimum: Depth, contact: Contact, region: Region) -> Int {
   layers.sum(
-    above => layers.count(below => is_change(below, above, layers, minimum, spans_gap, region))
+    above => layers.count(below => is_change(below, above, layers, minimum, contact, region))
   )
 }
 
@@ -114,11 +115,11 @@ spec fn is_change(
   above: Layer,
   layers: [Layer],
   minimum: Depth,
-  spans_gap: Bool,
+  contact: Contact,
   region: Region,
 ) -> Bool {
   are_neighbours(below, above, layers, minimum)
-    and has_gap(below, above, layers) == spans_gap
+    and has_gap(below, above, layers) == (contact is :across_gap)
     and region.has_change(below.facies, above.facies)
 }
 
@@ -168,12 +169,12 @@ pub spec fn is_thick(layer: Layer, layers: [Layer], minimum: Depth) -> Bool {
   }
 }
 
-// Whether a thick layer of one facies lies above a thick layer of the other, and, unless a gap is
-// allowed, all of the core between them was recovered.
+// Whether a thick layer of one facies lies above a thick layer of the other, and, unless gaps are
+// bridged, all of the core between them was recovered.
 pub spec fn shows_succession(
   layers: [Layer],
   minimum: Depth,
-  allows_gap: Bool,
+  gaps: Gaps,
   from: Int,
   to: Int,
 ) -> Bool {
@@ -184,7 +185,7 @@ pub spec fn shows_succession(
         and above.base <= below.top
         and is_thick(below, layers, minimum)
         and is_thick(above, layers, minimum)
-        and (allows_gap or is_recovered(above.base, below.top, layers))
+        and (gaps is :bridged or is_recovered(above.base, below.top, layers))
     }
   }
 }

@@ -5,7 +5,7 @@ part of facies
 proof fn changes_are_contacts(wells: [Well], scheme: [Text], lookup: readonly fn(Str) -> Meaning) {
   claim every from in 0..scheme.size {
     every to in 0..scheme.size {
-      changes(wells, :cell(from, to), scheme, lookup) == 0
+      changes(wells, :touching, :cell(from, to), scheme, lookup) == 0
         or any well in wells { shows_contact(well, scheme[from], scheme[to], lookup) }
     }
   } by {
@@ -22,20 +22,20 @@ proof fn a_change_is_a_contact(
 ) {
   require 0 <= from < scheme.size, 0 <= to < scheme.size
 
-  claim changes(wells, :cell(from, to), scheme, lookup) == 0
+  claim changes(wells, :touching, :cell(from, to), scheme, lookup) == 0
     or any well in wells { shows_contact(well, scheme[from], scheme[to], lookup) }
 
   prove every well in wells {
     shows_contact(well, scheme[from], scheme[to], lookup)
-      or logs.logged_changes(well.beds, :cell(from, to), scheme, lookup) == 0
+      or logs.logged_changes(well.beds, :touching, :cell(from, to), scheme, lookup) == 0
   }
 }
 
 proof fn changes_go_upward(wells: [Well], scheme: [Text], lookup: readonly fn(Str) -> Meaning) {
   claim every from in 0..scheme.size {
     every to in 0..scheme.size {
-      changes(wells, :cell(from, to), scheme, lookup)
-            + gap_changes(wells, :cell(from, to), scheme, lookup)
+      changes(wells, :touching, :cell(from, to), scheme, lookup)
+            + changes(wells, :across_gap, :cell(from, to), scheme, lookup)
           == 0
         or any well in wells { shows_order(well, scheme[from], scheme[to], lookup) }
     }
@@ -53,29 +53,27 @@ proof fn a_change_goes_upward(
 ) {
   require 0 <= from < scheme.size, 0 <= to < scheme.size
 
-  claim changes(wells, :cell(from, to), scheme, lookup)
-        + gap_changes(wells, :cell(from, to), scheme, lookup)
+  claim changes(wells, :touching, :cell(from, to), scheme, lookup)
+        + changes(wells, :across_gap, :cell(from, to), scheme, lookup)
       == 0
     or any well in wells { shows_order(well, scheme[from], scheme[to], lookup) }
 
   prove every well in wells {
     shows_order(well, scheme[from], scheme[to], lookup)
-      or logs.logged_changes(well.beds, :cell(from, to), scheme, lookup) == 0
+      or logs.logged_changes(well.beds, :touching, :cell(from, to), scheme, lookup) == 0
   }
 
   prove every well in wells {
     shows_order(well, scheme[from], scheme[to], lookup)
-      or logs.logged_gap_changes(well.beds, :cell(from, to), scheme, lookup) == 0
+      or logs.logged_changes(well.beds, :across_gap, :cell(from, to), scheme, lookup) == 0
   }
 }
 
 proof fn zero_changes_nothing(wells: [Well], scheme: [Text], lookup: readonly fn(Str) -> Meaning) {
   claim if every well in wells { is_as_logged(well, scheme, lookup) } {
-    every region: Region {
-      thick_changes(wells, false, region, scheme, lookup, 0)
-          == changes(wells, region, scheme, lookup)
-        and thick_changes(wells, true, region, scheme, lookup, 0)
-          == gap_changes(wells, region, scheme, lookup)
+    every contact: Contact, region: Region {
+      thick_changes(wells, contact, region, scheme, lookup, 0)
+        == changes(wells, contact, region, scheme, lookup)
     }
   }
 }
@@ -85,25 +83,23 @@ proof fn changes_are_successions(
   scheme: [Text],
   lookup: readonly fn(Str) -> Meaning,
   minimum: Depth,
-  spans_gap: Bool,
+  gaps: Gaps,
 ) {
   claim every from in 0..scheme.size {
     every to in 0..scheme.size {
       not is_sound_study(wells, scheme, lookup)
-        or thick_changes(wells, spans_gap, :cell(from, to), scheme, lookup, minimum) == 0
+        or thick_changes(wells, :touching, :cell(from, to), scheme, lookup, minimum) + gaps.counted(
+          :across_gap,
+          thick_changes(wells, :across_gap, :cell(from, to), scheme, lookup, minimum),
+        ) == 0
         or any well in wells {
-          thin.shows_succession(
-            logs.recovered(well.beds, scheme, lookup),
-            minimum,
-            spans_gap,
-            from,
-            to,
-          )
+          thin.shows_succession(logs.recovered(well.beds, scheme, lookup), minimum, gaps, from, to)
         }
     }
   } by {
     if is_sound_study(wells, scheme, lookup) {
-      a_change_is_in_a_well(wells, from, to, scheme, lookup, minimum, spans_gap)
+      a_change_is_in_a_well(wells, from, to, scheme, lookup, minimum, gaps, :touching)
+      a_change_is_in_a_well(wells, from, to, scheme, lookup, minimum, gaps, :across_gap)
     }
   }
 }
@@ -115,30 +111,28 @@ proof fn a_change_is_in_a_well(
   scheme: [Text],
   lookup: readonly fn(Str) -> Meaning,
   minimum: Depth,
-  spans_gap: Bool,
+  gaps: Gaps,
+  contact: Contact,
 ) {
   require is_sound_study(wells, scheme, lookup)
 
-  claim thick_changes(wells, spans_gap, :cell(from, to), scheme, lookup, minimum) == 0
+  claim gaps.counted(
+    contact,
+    thick_changes(wells, contact, :cell(from, to), scheme, lookup, minimum),
+  ) == 0
     or any well in wells {
-      thin.shows_succession(logs.recovered(well.beds, scheme, lookup), minimum, spans_gap, from, to)
+      thin.shows_succession(logs.recovered(well.beds, scheme, lookup), minimum, gaps, from, to)
     }
 
   prove every well in wells {
-    thin.changes(logs.recovered(well.beds, scheme, lookup), minimum, spans_gap, :cell(from, to))
-        == 0
-      or thin.shows_succession(
-        logs.recovered(well.beds, scheme, lookup),
-        minimum,
-        spans_gap,
-        from,
-        to,
-      )
+    layers = logs.recovered(well.beds, scheme, lookup)
+    gaps.counted(contact, thin.changes(layers, minimum, contact, :cell(from, to))) == 0
+      or thin.shows_succession(layers, minimum, gaps, from, to)
   } by {
     thin.a_change_is_a_succession(
       logs.recovered(well.beds, scheme, lookup),
       minimum,
-      spans_gap,
+      gaps,
       from,
       to,
     )

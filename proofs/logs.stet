@@ -16,74 +16,118 @@ spec fn layers_of(beds: [Bed], scheme: [Text], lookup: readonly fn(Str) -> Meani
   lower + [Layer { top: bed.top, base: bed.base, facies }]
 }
 
-proof fn order_is_ignored(
+proof fn changes_ignore_order(
   a: [Bed],
   b: [Bed],
+  contact: Contact,
   region: Region,
   scheme: [Text],
   lookup: readonly fn(Str) -> Meaning,
 ) {
   require is_permutation(a, b)
 
-  claim logged_changes(a, region, scheme, lookup) == logged_changes(b, region, scheme, lookup)
-}
+  claim logged_changes(a, contact, region, scheme, lookup)
+    == logged_changes(b, contact, region, scheme, lookup)
 
-// The highest layer is the highest bed's, or else there's a gap above it.
-proof fn highest_layer(beds: [Bed], scheme: [Text], lookup: readonly fn(Str) -> Meaning) {
-  require is_stacked(beds), beds.size >= 1
-
-  claim if layers_of(beds, scheme, lookup).last() is some(layer) {
-    layer.top >= beds[beds.size - 1].top
+  permutation_has_same_items(a, b)
+  prove every below in a {
+    a.count(above => is_change(below, above, a, contact, region, scheme, lookup))
+      == b.count(above => is_change(below, above, b, contact, region, scheme, lookup))
+  } by {
+    prove every above in a {
+      is_lost(above.base, below.top, a, scheme, lookup)
+        == is_lost(above.base, below.top, b, scheme, lookup)
+    }
   }
-
-  if beds.size > 1 { highest_layer(beds[..beds.size - 1], scheme, lookup) }
 }
 
-// A new bed on top can only be in contact with the bed just below it.
-proof fn one_more_bed(
+// A bed above all of the others can only follow the highest that was recovered.
+proof fn follows_highest_layer(
   lower: [Bed],
   bed: Bed,
+  contact: Contact,
   region: Region,
   scheme: [Text],
   lookup: readonly fn(Str) -> Meaning,
 ) {
-  require is_stacked(lower + [bed]), lower.size >= 1
+  require is_stacked(lower), every below in lower { bed.base <= below.top }
+  require scheme.size <= 1 << 48
 
-  claim logged_changes(lower + [bed], region, scheme, lookup)
-    == logged_changes(lower, region, scheme, lookup)
-      + Int(is_change(lower[lower.size - 1], bed, region, scheme, lookup))
+  claim lower.count(below => is_change(below, bed, lower, contact, region, scheme, lookup)) == Int(
+    layers_of(lower, scheme, lookup).last() is some(layer)
+      and contact_at(layer.top, bed.base) == contact
+      and facies_of(bed, scheme, lookup) is some(to)
+      and region.has_change(layer.facies, to)
+  )
+  decreases lower.size
+
+  if lower.size >= 1 {
+    spec rest = lower[..lower.size - 1]
+    spec highest = lower[lower.size - 1]
+    if facies_of(highest, scheme, lookup) is none {
+      follows_highest_layer(rest, bed, contact, region, scheme, lookup)
+    } else {
+      // Recovered core lies between the bed and every other below it.
+      prove every below in rest { not is_lost(bed.base, below.top, lower, scheme, lookup) }
+    }
+  }
+}
+
+// A new bed on top fills none of the gaps below it.
+proof fn one_more_bed(
+  lower: [Bed],
+  bed: Bed,
+  contact: Contact,
+  region: Region,
+  scheme: [Text],
+  lookup: readonly fn(Str) -> Meaning,
+) {
+  require is_stacked(lower), bed.top < bed.base, every below in lower { bed.base <= below.top }
+
+  claim logged_changes(lower + [bed], contact, region, scheme, lookup)
+    == logged_changes(lower, contact, region, scheme, lookup)
+      + lower.count(below => is_change(below, bed, lower, contact, region, scheme, lookup))
 
   spec beds = lower + [bed]
 
-  prove every at in 0..lower.size - 1 { bed.base < lower[at].top }
+  prove beds.count(above => is_change(bed, above, beds, contact, region, scheme, lookup)) == 0
+  prove every below in lower {
+    beds.count(above => is_change(below, above, beds, contact, region, scheme, lookup))
+      == lower.count(above => is_change(below, above, lower, contact, region, scheme, lookup))
+        + Int(is_change(below, bed, lower, contact, region, scheme, lookup))
+  } by {
+    prove every above in beds {
+      is_lost(above.base, below.top, beds, scheme, lookup)
+        == is_lost(above.base, below.top, lower, scheme, lookup)
+    }
 
-  prove beds.count(above => is_change(bed, above, region, scheme, lookup)) == 0
-  sum_differs_at(
-    lower,
-    lower.size - 1,
-    below => beds.count(above => is_change(below, above, region, scheme, lookup)),
-    below => lower.count(above => is_change(below, above, region, scheme, lookup)),
-  )
+    count_same(
+      beds,
+      above => is_change(below, above, beds, contact, region, scheme, lookup),
+      above => is_change(below, above, lower, contact, region, scheme, lookup),
+    )
+  }
 }
 
 proof fn stacked_changes(
   beds: [Bed],
+  contact: Contact,
   region: Region,
   scheme: [Text],
   lookup: readonly fn(Str) -> Meaning,
 ) {
   require is_stacked(beds), scheme.size <= 1 << 48
 
-  claim column_changes(layers_of(beds, scheme, lookup), region)
-    == logged_changes(beds, region, scheme, lookup)
+  claim column_changes(layers_of(beds, scheme, lookup), contact, region)
+    == logged_changes(beds, contact, region, scheme, lookup)
   decreases beds.size
 
-  if beds.size >= 2 {
+  if beds.size >= 1 {
     spec lower = beds[..beds.size - 1]
-    prove beds == lower + [beds[beds.size - 1]]
-    stacked_changes(lower, region, scheme, lookup)
-    one_more_bed(lower, beds[beds.size - 1], region, scheme, lookup)
-    if beds.size >= 3 { highest_layer(lower[..lower.size - 1], scheme, lookup) }
+    spec bed = beds[beds.size - 1]
+    stacked_changes(lower, contact, region, scheme, lookup)
+    one_more_bed(lower, bed, contact, region, scheme, lookup)
+    follows_highest_layer(lower, bed, contact, region, scheme, lookup)
   }
 }
 

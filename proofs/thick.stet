@@ -78,14 +78,15 @@ proof fn no_gap_is_recovered(below: Layer, above: Layer, layers: [Layer]) {
 pub proof fn a_change_is_a_succession(
   layers: [Layer],
   minimum: Depth,
-  spans_gap: Bool,
+  gaps: Gaps,
   from: Int,
   to: Int,
 ) {
   require every each in layers { each.top < each.base }
 
-  claim changes(layers, minimum, spans_gap, :cell(from, to)) == 0
-    or shows_succession(layers, minimum, spans_gap, from, to)
+  claim shows_succession(layers, minimum, gaps, from, to) or every contact: Contact {
+    gaps.counted(contact, changes(layers, minimum, contact, :cell(from, to))) == 0
+  }
 
   prove every layer in layers {
     is_thin(layer, layers, minimum) or is_thick(layer, layers, minimum)

@@ -79,17 +79,17 @@ proof fn follows_highest_thick(
   column: [Layer],
   at: Int,
   minimum: Depth,
-  spans_gap: Bool,
+  contact: Contact,
   region: Region,
 ) {
   require logs.is_column(column), 0 <= at < column.size
 
   spec above = column[at]
 
-  claim column.count(below => is_change(below, above, column, minimum, spans_gap, region)) == Int(
+  claim column.count(below => is_change(below, above, column, minimum, contact, region)) == Int(
     not is_thin(above, column, minimum)
       and remaining(column, at, minimum).last() is some(layer)
-      and (layer.top != above.base) == spans_gap
+      and logs.contact_at(layer.top, above.base) == contact
       and region.has_change(layer.facies, above.facies)
   )
 
@@ -101,17 +101,9 @@ proof fn follows_highest_thick(
     count_differs_at(
       column,
       highest,
-      below => is_change(below, above, column, minimum, spans_gap, region),
+      below => is_change(below, above, column, minimum, contact, region),
       _ => false,
     )
-  }
-}
-
-spec fn column_changes(column: [Layer], spans_gap: Bool, region: Region) -> Int {
-  if spans_gap {
-    logs.column_gap_changes(column, region)
-  } else {
-    logs.column_changes(column, region)
   }
 }
 
@@ -119,19 +111,20 @@ proof fn remaining_changes(
   column: [Layer],
   size: Int,
   minimum: Depth,
-  spans_gap: Bool,
+  contact: Contact,
   region: Region,
 ) {
   require logs.is_column(column), 0 <= size <= column.size
 
-  claim column_changes(remaining(column, size, minimum), spans_gap, region) == column[..size].sum(
-    above => column.count(below => is_change(below, above, column, minimum, spans_gap, region))
-  )
+  claim logs.column_changes(remaining(column, size, minimum), contact, region)
+    == column[..size].sum(
+      above => column.count(below => is_change(below, above, column, minimum, contact, region))
+    )
   decreases size
 
   if size > 0 {
-    remaining_changes(column, size - 1, minimum, spans_gap, region)
-    follows_highest_thick(column, size - 1, minimum, spans_gap, region)
+    remaining_changes(column, size - 1, minimum, contact, region)
+    follows_highest_thick(column, size - 1, minimum, contact, region)
   }
 }
 
@@ -148,18 +141,18 @@ proof fn changes_ignore_order(
   a: [Layer],
   b: [Layer],
   minimum: Depth,
-  spans_gap: Bool,
+  contact: Contact,
   region: Region,
 ) {
   require is_permutation(a, b)
 
-  claim changes(a, minimum, spans_gap, region) == changes(b, minimum, spans_gap, region)
+  claim changes(a, minimum, contact, region) == changes(b, minimum, contact, region)
 
   permutation_has_same_items(a, b)
   thinness_ignores_order(a, b, minimum)
   prove every above in a {
-    a.count(below => is_change(below, above, a, minimum, spans_gap, region))
-      == b.count(below => is_change(below, above, b, minimum, spans_gap, region))
+    a.count(below => is_change(below, above, a, minimum, contact, region))
+      == b.count(below => is_change(below, above, b, minimum, contact, region))
   } by {
     prove every below in a { has_gap(below, above, a) == has_gap(below, above, b) }
     prove every below in a {
@@ -175,20 +168,11 @@ pub proof fn remaining_is_right(column: [Layer], layers: [Layer], minimum: Depth
   spec kept = remaining(column, column.size, minimum)
 
   claim thin_count(column, minimum) == thin_count(layers, minimum)
-  claim every region: Region {
-    logs.column_changes(kept, region) == changes(layers, minimum, false, region)
+  claim every contact: Contact, region: Region {
+    logs.column_changes(kept, contact, region) == changes(layers, minimum, contact, region)
   } by {
-    remaining_changes(column, column.size, minimum, false, region)
-    changes_ignore_order(column, layers, minimum, false, region)
-  }
-
-  claim every region: Region {
-    logs.column_gap_changes(kept, region) == changes(layers, minimum, true, region)
-  } by {
-    remaining_changes(column, column.size, minimum, true, region)
-
-    // This carries the count over from the sorted column, just as above.
-    changes_ignore_order(column, layers, minimum, true, region)
+    remaining_changes(column, column.size, minimum, contact, region)
+    changes_ignore_order(column, layers, minimum, contact, region)
   }
 
   thinness_ignores_order(column, layers, minimum)

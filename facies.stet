@@ -1,5 +1,7 @@
 // Builds embedded Markov transition matrices from logged facies successions, and tests them for
 // order.
+//
+// These are the two kinds of analysis. The rules that their claims name are in rules.stet.
 
 pub module
 
@@ -74,52 +76,25 @@ pub fn analyze(
   claim succeeds == is_sound_study(wells, scheme, lookup)
   claim if fails RepeatedFacies(repeated) { scheme.count_of(repeated.name) > 1 }
   claim if fails BadLog(problem) { is_problem_in(problem, wells, scheme, lookup) }
-
-  // No core is counted twice, however a well's log is split up or repeated.
   claim if succeeds { logs_each_depth_once(wells) }
-
   claim if succeeds { result.facies == scheme and result.across_gaps == 0 }
   claim if succeeds {
     counts_thick_beds(result, :broken, wells, scheme, lookup, minimum.value)
   }
 
-  // With no minimum, every bed counts, just as it was logged.
-  claim if succeeds and minimum.value == 0 {
-    result.beds_left_out == 0
-      and result.total == changes(wells, :touching, :whole, scheme, lookup)
-      and has_only_changes(result.observed, wells, scheme, lookup)
-  }
-
-  // And no succession is reported unless someone could have seen it in the core.
-  claim if succeeds and minimum.value == 0 {
-    every from, row in result.observed {
-      every to, count in row {
-        count == 0 or any well in wells { shows_contact(well, scheme[from], scheme[to], lookup) }
-      }
-    }
-  }
-
-  // Whatever the minimum, none rests on a thin bed, or passes over a depth that wasn't recovered.
   claim if succeeds {
-    every from, row in result.observed {
-      every to, count in row {
-        count == 0 or any well in wells {
-          thin.shows_succession(
-            logs.recovered(well.beds, scheme, lookup),
-            minimum.value,
-            :broken,
-            from,
-            to,
-          )
-        }
-      }
-    }
+    rests_on_thick_beds(result.observed, :broken, wells, scheme, lookup, minimum.value)
   }
 
-  proof changes_are_successions(wells, scheme, lookup, minimum.value, :broken)
-  proof zero_changes_nothing(wells, scheme, lookup)
-  proof sound_studies_log_once(wells, scheme, lookup)
-  proof changes_are_contacts(wells, scheme, lookup)
+  claim if succeeds and minimum.value == 0 {
+    counts_every_bed(result, :broken, wells, scheme, lookup)
+  }
+
+  claim if succeeds and minimum.value == 0 {
+    rests_on_logged_beds(result.observed, :broken, wells, scheme, lookup)
+  }
+
+  proof other_rules_follow(:broken, wells, scheme, lookup, minimum.value)
   analyze_with(:broken, wells, scheme, lookup, minimum.value)
 }
 
@@ -136,50 +111,24 @@ pub restricted fn analyze_across_gaps(
   claim succeeds == is_sound_study(wells, scheme, lookup)
   claim if fails RepeatedFacies(repeated) { scheme.count_of(repeated.name) > 1 }
   claim if fails BadLog(problem) { is_problem_in(problem, wells, scheme, lookup) }
-
   claim if succeeds { logs_each_depth_once(wells) }
   claim if succeeds { result.facies == scheme }
   claim if succeeds {
     counts_thick_beds(result, :bridged, wells, scheme, lookup, minimum.value)
   }
 
-  // With no minimum, every bed counts, just as it was logged.
-  claim if succeeds and minimum.value == 0 {
-    result.beds_left_out == 0
-      and result.total == changes(wells, :touching, :whole, scheme, lookup) + result.across_gaps
-      and result.across_gaps == changes(wells, :across_gap, :whole, scheme, lookup)
-      and has_gap_changes_too(result.observed, wells, scheme, lookup)
-  }
-
-  // Even across a gap, no succession is reported upside down or from one well to another.
-  claim if succeeds and minimum.value == 0 {
-    every from, row in result.observed {
-      every to, count in row {
-        count == 0 or any well in wells { shows_order(well, scheme[from], scheme[to], lookup) }
-      }
-    }
-  }
-
-  // That holds whatever the minimum, and none rests on a thin bed.
   claim if succeeds {
-    every from, row in result.observed {
-      every to, count in row {
-        count == 0 or any well in wells {
-          thin.shows_succession(
-            logs.recovered(well.beds, scheme, lookup),
-            minimum.value,
-            :bridged,
-            from,
-            to,
-          )
-        }
-      }
-    }
+    rests_on_thick_beds(result.observed, :bridged, wells, scheme, lookup, minimum.value)
   }
 
-  proof changes_are_successions(wells, scheme, lookup, minimum.value, :bridged)
-  proof zero_changes_nothing(wells, scheme, lookup)
-  proof sound_studies_log_once(wells, scheme, lookup)
-  proof changes_go_upward(wells, scheme, lookup)
+  claim if succeeds and minimum.value == 0 {
+    counts_every_bed(result, :bridged, wells, scheme, lookup)
+  }
+
+  claim if succeeds and minimum.value == 0 {
+    rests_on_logged_beds(result.observed, :bridged, wells, scheme, lookup)
+  }
+
+  proof other_rules_follow(:bridged, wells, scheme, lookup, minimum.value)
   analyze_with(:bridged, wells, scheme, lookup, minimum.value)
 }

@@ -24,7 +24,7 @@ fn analyze_with(
   }
 
   check_scheme(scheme)
-  var found = List<chain.Transition>(), left_out = List<logs.Layer>()
+  var found = List<chain.Transition>(), left_out = thin.Tally()
   for at, well in wells {
     invariant every contact: Contact, region: Region {
       chain.count_in(found, contact, region) == gaps.counted(
@@ -52,7 +52,7 @@ fn well_transitions(
   scheme: [Text],
   lookup: readonly fn(Str) -> Meaning,
   minimum: Depth,
-  edit left_out: List<logs.Layer>,
+  edit left_out: thin.Tally,
 ) -> List<chain.Transition> {
   spec layers = logs.recovered(well.beds, scheme, lookup)
 

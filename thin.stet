@@ -5,14 +5,15 @@ part proofs/thick, proofs/thin
 import ./logs { Depth, Layer, Region }
 import ./lost_core { Contact, Gaps }
 
-// Returns the layers that remain, and adds the others to left_out. A layer is stretched up over the
-// thin ones that lie on it, so it touches whatever they touched. It's never stretched over lost
+// A count that's kept as the size of a list of empty marks. An Int would be plainer, but nothing
+// limits a study's beds, so `must not panic` couldn't rule out its overflowing. A list's size
+// always fits.
+pub type Tally = List<()>
+
+// Returns the layers that remain, and tallies the others in left_out. A layer is stretched up over
+// the thin ones that lie on it, so it touches whatever they touched. It's never stretched over lost
 // core, so every gap stays a gap.
-pub fn leave_out(
-  take column: List<Layer>,
-  minimum: Depth,
-  edit left_out: List<Layer>,
-) -> List<Layer> {
+pub fn leave_out(take column: List<Layer>, minimum: Depth, edit left_out: Tally) -> List<Layer> {
   proved require logs.is_column(column)
 
   claim result == remaining(old column, (old column).size, minimum)
@@ -33,7 +34,7 @@ pub fn leave_out(
       == (old left_out).size + column[..at].count(each => is_thin(each, column, minimum))
 
     if are_thin[at] {
-      left_out.push(layer)
+      left_out.push(())
       if edit kept.last() is some(below) and below.top == layer.base { below.top = layer.top }
     } else {
       kept.push(layer)

@@ -3,7 +3,7 @@ import ./fixtures { deepest, shallowest }
 fn layer(top: Depth, base: Depth, facies: Size) -> Layer { Layer { top, base, facies } }
 
 fn kept(column: [Layer], minimum: Depth) -> List<Layer> {
-  var left_out = List<Layer>()
+  var left_out = Tally()
   rest = leave_out(column, minimum, edit left_out)
   expect rest.size + left_out.size == column.size
   rest

@@ -1,10 +1,11 @@
 // Finds the upward transitions in a column, and counts them in a matrix.
 
+import ./lists { max_list_size }
 import ./logs { Layer, Region }
 import ./lost_core { Contact, Gaps }
 
-// Transitions are found in a list, which has room for this many.
-pub const max_total = 1 << 48
+// The most transitions that a study can have, since they're gathered in a list.
+pub const max_total = max_list_size
 
 pub data Transition { from: Size, to: Size, contact: Contact }
 

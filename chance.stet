@@ -17,6 +17,35 @@
 part proofs/chance
 
 import ./chain { are_counts }
+import ./lists { max_list_size }
+
+// These bounds are only for the proof that the fit stays finite, and limit no study. Each is the
+// worst case that follows from those above it, rounded up to leave room for rounding. The prover
+// follows floats only up to 1e60.
+
+// A study has at most chain.max_total transitions, which is about 2.8e14.
+const max_count = 3e14
+
+// A round of bisection adds at most max_count to the block, so 128 of them stay under 5.2e16.
+const max_step = 4e14
+const max_block = 1e17
+
+// The hub's repeats are a product of two counts, over a block that's at least 1.
+const max_hub_repeats = 9.1e28
+
+// This is two counts, a block and the hub's repeats.
+const max_grand_total = 1e29
+
+// Another facies' repeats are twice a product of two counts, over a divisor that's above 0.2.
+const max_repeats = 9e29
+
+// A sum allows this much for each facies' repeats and their rounding. A whole list of those, with a
+// count, is under 3e45.
+const max_term = 1e31
+const max_fitted_total = 1e50
+
+// An expected count is a product of two counts with their repeats, over a total that's at least 1.
+const max_expected = 9e59
 
 // The numbers of transitions out of a facies and into it.
 data Totals { outgoing: F64, incoming: F64 }
@@ -43,7 +72,9 @@ pub fn expected_counts(observed: [List<Int>]) -> List<List<F64>> {
 // Whether a matrix is square, has a zero diagonal, and has only finite cells that aren't negative.
 pub spec fn are_expected(matrix: [List<F64>], size: Int) -> Bool {
   matrix.size == size and every at, row in matrix {
-    row.size == size and identical(row[at], 0.0) and every cell in row { 0.0 <= cell <= 9e59 }
+    row.size == size
+      and identical(row[at], 0.0)
+      and every cell in row { 0.0 <= cell <= max_expected }
   }
 }
 
@@ -81,13 +112,13 @@ fn fitted_counts(outgoing: [Int], incoming: [Int], total: Int) -> List<List<F64>
 fn independent_counts(totals: [Totals], repeats: [F64], total: F64) -> List<List<F64>> {
   proved require repeats.size == totals.size and are_repeats(repeats)
   proved require every each in totals { is_part(each, total) }
-  proved require 1.0 <= total <= 3e14
+  proved require 1.0 <= total <= max_count
 
   claim are_expected(result, totals.size)
 
   proof sum_of_repeats(repeats)
   grand_total = total + repeats.sum()
-  prove 1.0 <= grand_total <= 1e50
+  prove 1.0 <= grand_total <= max_fitted_total
   List.filled_by(totals.size, from => List.filled_by(totals.size, to => {
     if from == to { return 0.0 }
     (totals[from].outgoing + repeats[from]) * (totals[to].incoming + repeats[to]) / grand_total
@@ -136,7 +167,7 @@ fn least_grand_total(totals: Totals) -> F64 {
 fn fit_repeats(totals: [Totals], hub: Size, apart: F64, total: F64) -> List<F64> {
   require hub < totals.size
   proved require every each in totals { is_part(each, total) }
-  proved require is_rest(totals[hub], apart, total) and apart <= 3e14
+  proved require is_rest(totals[hub], apart, total) and apart <= max_count
 
   claim result.size == totals.size and are_repeats(result)
 
@@ -144,17 +175,17 @@ fn fit_repeats(totals: [Totals], hub: Size, apart: F64, total: F64) -> List<F64>
 
   // This narrows the range of any 64-bit total to less than a float can tell apart.
   for round in 0..128 {
-    invariant 0.0 <= width <= 3e14 and apart <= low <= 3e14 + F64(round) * 4e14
+    invariant 0.0 <= width <= max_count and apart <= low <= max_count + F64(round) * max_step
 
     width /= 2.0
     block = low + width
-    prove apart <= block <= 1e17
+    prove apart <= block <= max_block
     var others = repeats_for(totals, hub, block)
     others[hub] = 0.0
     if apart + others.sum() > block { low = block }
   }
 
-  prove apart <= low <= 1e17
+  prove apart <= low <= max_block
   prove is_rest(totals[hub], low, total)
   repeats_for(totals, hub, low)
 }
@@ -174,7 +205,7 @@ fn repeats_for(totals: [Totals], hub: Size, block: F64) -> List<F64> {
   grand_total = outgoing + incoming + block + hub_repeats
   prove every total: F64 {
     if is_rest(totals[hub], block, total) and is_part(totals[hub], total) {
-      0.0 <= hub_repeats <= 9.1e28 and total - 0.5 <= grand_total <= 1e29
+      0.0 <= hub_repeats <= max_hub_repeats and total - 0.5 <= grand_total <= max_grand_total
     }
   }
 
@@ -185,9 +216,14 @@ fn repeats_for(totals: [Totals], hub: Size, block: F64) -> List<F64> {
 
 // Solves repeats * grand_total = (outgoing + repeats) * (incoming + repeats), in the form that
 // doesn't lose a small root to cancellation.
+//
+// The grand total is never less than the total, but rounding may take up to 0.5 from it. A facies'
+// own counts are at least 1 less than the total, so the divisor still stays away from zero.
 fn smaller_root(totals: Totals, grand_total: F64) -> F64 {
   claim every total: F64 {
-    if is_part(totals, total) and total - 0.5 <= grand_total <= 1e29 { 0.0 <= result <= 9e29 }
+    if is_part(totals, total) and total - 0.5 <= grand_total <= max_grand_total {
+      0.0 <= result <= max_repeats
+    }
   }
 
   product = totals.outgoing * totals.incoming
@@ -203,7 +239,7 @@ fn smaller_root(totals: Totals, grand_total: F64) -> F64 {
 pub fn row_differences(observed: [Int], expected: [F64]) -> List<F64> {
   require observed.size == expected.size
   proved require every count in observed { count >= 0 }
-  proved require every count in expected { 0.0 <= count <= 9e59 }
+  proved require every count in expected { 0.0 <= count <= max_expected }
 
   claim are_differences(result, observed, expected)
 

@@ -2,6 +2,7 @@
 
 part proofs/logs
 
+import ./lists { max_list_size }
 import ./lost_core { Contact }
 
 // A depth below the well's datum, in any unit. It's exact because a float's rounding would open
@@ -260,8 +261,13 @@ pub spec fn recovered(beds: [Bed], scheme: [Text], lookup: readonly fn(Str) -> M
     .map(bed => layer_of(bed, scheme, lookup))
 }
 
-// It only has a default because a spec needs a value for every input.
+// The zeros are never used. A spec needs a value for every input, even for lost core, or for a
+// scheme that's too long to be a real list.
 spec fn layer_of(bed: Bed, scheme: [Text], lookup: readonly fn(Str) -> Meaning) -> Layer {
   place = facies_of(bed, scheme, lookup) else 0
-  Layer { top: bed.top, base: bed.base, facies: if 0 <= place <= 1 << 48 { place } else { 0 } }
+  Layer {
+    top: bed.top,
+    base: bed.base,
+    facies: if 0 <= place <= max_list_size { place } else { 0 },
+  }
 }

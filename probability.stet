@@ -3,6 +3,7 @@
 part proofs/probability
 
 import ./chance
+import ./lists { max_list_size }
 
 // Returns each count's share of its row's total, or zeros for a row that has no transitions.
 pub fn row_probabilities(counts: [Int], total: Int) -> List<F64> {

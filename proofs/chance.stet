@@ -4,19 +4,20 @@ part of chance
 
 // Whether a facies is at neither end of at least one of the transitions.
 spec fn is_part(totals: Totals, total: F64) -> Bool {
-  0.0 <= totals.outgoing <= 3e14
-    and 0.0 <= totals.incoming <= 3e14
-    and 1.0 <= total <= 3e14
+  0.0 <= totals.outgoing <= max_count
+    and 0.0 <= totals.incoming <= max_count
+    and 1.0 <= total <= max_count
     and totals.outgoing + totals.incoming <= total - 1.0
 }
 
 // Whether a block is large enough to hold the transitions that have this facies at neither end.
+// Floats as large as max_count are 1/16 apart, so the 0.2 allows for rounding the sum.
 spec fn is_rest(totals: Totals, block: F64, total: F64) -> Bool {
-  1.0 <= block <= 1e17 and totals.outgoing + totals.incoming + block >= total - 0.2
+  1.0 <= block <= max_block and totals.outgoing + totals.incoming + block >= total - 0.2
 }
 
 spec fn are_repeats(repeats: [F64]) -> Bool {
-  every each in repeats { 0.0 <= each <= 9e29 }
+  every each in repeats { 0.0 <= each <= max_repeats }
 }
 
 // No transition has one facies at both ends.
@@ -27,7 +28,7 @@ proof fn ends_differ(observed: [List<Int>], at: Int) {
 }
 
 proof fn parts_as_floats(outgoing: Int, incoming: Int, total: Int) {
-  require 0 <= outgoing, 0 <= incoming, outgoing + incoming < total <= 1 << 48
+  require 0 <= outgoing, 0 <= incoming, outgoing + incoming < total <= chain.max_total
 
   spec totals = Totals { outgoing: F64(outgoing), incoming: F64(incoming) }
 
@@ -36,9 +37,9 @@ proof fn parts_as_floats(outgoing: Int, incoming: Int, total: Int) {
 }
 
 proof fn sum_of_repeats(repeats: [F64]) {
-  require repeats.size <= 1 << 48, are_repeats(repeats)
+  require repeats.size <= max_list_size, are_repeats(repeats)
 
-  claim 0.0 <= repeats.sum() <= F64(repeats.size) * 1e31
+  claim 0.0 <= repeats.sum() <= F64(repeats.size) * max_term
   decreases repeats.size
 
   if repeats.size > 0 {

@@ -11,9 +11,8 @@ proof fn stacked_beds_are_apart(sorted: [Bed], logged: [Bed]) {
 spec fn layers_of(beds: [Bed], scheme: [Text], lookup: readonly fn(Str) -> Meaning) -> [Layer] {
   bed = beds.last() else return []
   lower = layers_of(beds[..beds.size - 1], scheme, lookup)
-  facies = facies_of(bed, scheme, lookup) else return lower
-  if not (0 <= facies <= 1 << 48) { return lower }
-  lower + [Layer { top: bed.top, base: bed.base, facies }]
+  if facies_of(bed, scheme, lookup) is none { return lower }
+  lower + [layer_of(bed, scheme, lookup)]
 }
 
 proof fn changes_ignore_order(
@@ -51,7 +50,7 @@ proof fn follows_highest_layer(
   lookup: readonly fn(Str) -> Meaning,
 ) {
   require is_stacked(lower), every below in lower { bed.base <= below.top }
-  require scheme.size <= 1 << 48
+  require scheme.size <= max_list_size
 
   claim lower.count(below => is_change(below, bed, lower, contact, region, scheme, lookup)) == Int(
     layers_of(lower, scheme, lookup).last() is some(layer)
@@ -116,7 +115,7 @@ proof fn stacked_changes(
   scheme: [Text],
   lookup: readonly fn(Str) -> Meaning,
 ) {
-  require is_stacked(beds), scheme.size <= 1 << 48
+  require is_stacked(beds), scheme.size <= max_list_size
 
   claim column_changes(layers_of(beds, scheme, lookup), contact, region)
     == logged_changes(beds, contact, region, scheme, lookup)
@@ -132,8 +131,6 @@ proof fn stacked_changes(
 }
 
 proof fn layers_are_recovered(beds: [Bed], scheme: [Text], lookup: readonly fn(Str) -> Meaning) {
-  require scheme.size <= 1 << 48
-
   claim layers_of(beds, scheme, lookup) == recovered(beds, scheme, lookup)
   decreases beds.size
 

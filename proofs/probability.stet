@@ -3,7 +3,7 @@
 part of probability
 
 spec fn are_shares(row: [F64], counts: [Int], total: Int) -> Bool {
-  row.size == counts.size <= 1 << 48
+  row.size == counts.size <= max_list_size
     and 1 <= total <= Int.max_value()
     and total == counts.sum()
     and every at, count in counts {
@@ -42,10 +42,11 @@ proof fn first_shares_sum(row: [F64], counts: [Int], total: Int, size: Int) {
   }
 }
 
-// Whether a sum of this many terms is done / total, allowing for the rounding of each.
+// Whether a sum of this many terms is done / total, allowing for the rounding of each. That's
+// about 1e-16, so 1e-14 leaves the prover room, as does the 1e-13 that's claimed of a whole row.
 spec fn is_near_share(sum: F64, done: Int, total: Int, terms: Int) -> Bool {
   0 <= done <= total <= Int.max_value()
-    and 0 <= terms <= 1 << 48
+    and 0 <= terms <= max_list_size
     and (sum - F64(done) / F64(total)).abs() <= F64(terms) * 1e-14
 }
 
@@ -65,7 +66,7 @@ proof fn share_of_whole(total: Int) {
 
 proof fn one_more_share(sum: F64, done: Int, count: Int, total: Int, terms: Int) {
   require is_near_share(sum, done, total, terms)
-  require total >= 1, count >= 0, done + count <= total, terms < 1 << 48
+  require total >= 1, count >= 0, done + count <= total, terms < max_list_size
 
   claim is_near_share(sum + F64(count) / F64(total), done + count, total, terms + 1)
 

@@ -135,6 +135,8 @@ fn matrix_total(observed: [List<Int>]) -> Int {
   total
 }
 
+// Keep this inline. It's called from a closure, so `stet add` would otherwise leave its index and
+// its sum unproved, for a package that's built on this one but doesn't analyze (test/wrapped.sh).
 inline fn row_total(observed: [List<Int>], from: Size) -> Int {
   proved require are_counts(observed) and from < observed.size
 
@@ -145,6 +147,7 @@ inline fn row_total(observed: [List<Int>], from: Size) -> Int {
   observed[from].sum()
 }
 
+// Keep this inline too, for the same reason as row_total.
 inline fn column_total(observed: [List<Int>], to: Size) -> Int {
   proved require are_counts(observed) and to < observed.size
 

@@ -7,9 +7,10 @@ pub module
 
 // This covers the modules below too, but not the caller's lookup.
 //
-// Importers prove it again. They may fail to if a `proved require` calls ordinary code, even
-// Int.max_value(), as test/no_panic.sh would show. And if a function that's called from a closure
-// has a guard that needs claims, it has to be private and inline, as test/wrapped.sh would show.
+// Importers prove it again, and can fail to where our own proof passes. Two rules prevent that.
+// - A `proved require` can't call ordinary code, even Int.max_value() (test/no_panic.sh).
+// - If a function is called from a closure, and only claims can prove its guards, it has to be
+//   private and inline (test/wrapped.sh).
 must not panic
 
 part analysis, order, pipeline, rules, succession, proofs/facies

@@ -146,6 +146,8 @@ fn tails_of(analysis: Analysis) -> List<List<F64>> {
   )
 }
 
+// Keep this inline. It's called from a closure, so `stet add` would otherwise leave its guards
+// unproved, for a package that's built on this one but doesn't test for order (test/wrapped.sh).
 inline fn row_tails(observed: [Int], expected: [F64]) -> List<F64> {
   proved require observed.size == expected.size and observed.sum() <= chain.max_total
   proved require every count in observed { count >= 0 }

@@ -6,6 +6,10 @@ import ./chance
 import ./lists { max_list_size }
 
 // Returns each count's share of its row's total, or zeros for a row that has no transitions.
+//
+// The caller passes the total for the sake of importers. Summing here would need a limit.
+// With Int.max_value() as that limit, their releases can fail (test/no_panic.sh), and with a
+// constant, `stet add` can leave the sum unproved (test/wrapped.sh).
 pub fn row_probabilities(counts: [Int], total: Int) -> List<F64> {
   proved require every count in counts { count >= 0 }
   proved require total == counts.sum()
@@ -32,6 +36,7 @@ pub spec fn are_probabilities(row: [F64], counts: [Int]) -> Bool {
 
 // Returns each probability less the one that chance gives. A row's expected counts have the same
 // total as its observed ones, so that's the difference of the counts as a share of the total.
+// The caller passes that total, for the same reason as in row_probabilities.
 pub fn row_differences(counts: [Int], total: Int, count_differences: [F64]) -> List<F64> {
   proved require every count in counts { count >= 0 }
   proved require total == counts.sum()

@@ -6,6 +6,9 @@ import math { pi }
 
 // Returns the probability of at least this many successes, if each trial has this chance of one.
 pub fn binomial(count: Int, trials: Size, chance: F64) -> F64 {
+  // Keep this a plain require, which proves the guards below without claims. With a proved one,
+  // `stet add` refuses a package that's built on this one but doesn't test for order
+  // (test/wrapped.sh). `must not panic` still has the caller prove it, so it never fails.
   require 0 <= count <= trials
 
   claim is_in_range(result)

@@ -98,7 +98,7 @@ pub fn read_column(well: Well, scheme: [Text], lookup: readonly fn(Str) -> Meani
 
 // Beds that overlap or have no thickness are refused, since they have no one order.
 fn beds_from_base(well: Well) -> List<Bed> {
-  claim succeeds == are_apart(well.beds)
+  claim succeeds == have_sound_depths(well.beds)
   claim if fails BadLog(problem) { has_bad_depths(problem, well) }
   claim if succeeds { is_permutation(result, well.beds) and is_stacked(result) }
 
@@ -114,13 +114,13 @@ fn beds_from_base(well: Well) -> List<Bed> {
     }
   }
 
-  proof stacked_beds_are_apart(beds, well.beds)
+  proof stacked_beds_have_sound_depths(beds, well.beds)
   beds
 }
 
 // Whether a log can be read in just one way.
 pub spec fn is_sound(well: Well, scheme: [Text], lookup: readonly fn(Str) -> Meaning) -> Bool {
-  are_apart(well.beds) and every bed in well.beds {
+  have_sound_depths(well.beds) and every bed in well.beds {
     match lookup(bed.code) {
       :facies(name) => scheme.has(name)
       :lost_core => true
@@ -155,7 +155,7 @@ spec fn has_bad_depths(problem: BadLog, well: Well) -> Bool {
 }
 
 // Whether each bed has some thickness, and shares none of it with any bed but itself.
-pub spec fn are_apart(beds: [Bed]) -> Bool {
+pub spec fn have_sound_depths(beds: [Bed]) -> Bool {
   every bed in beds {
     bed.top < bed.base and beds.count(other => share_depths(bed, other)) == 1
   }

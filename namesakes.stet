@@ -7,9 +7,9 @@ data Span { top: Depth, base: Depth, well: Size, bed: Size }
 
 // Refuses a bed that overlaps one in another well of its name, since those would both be counted.
 pub fn check(wells: [Well]) {
-  proved require every well in wells { logs.are_apart(well.beds) }
+  proved require every well in wells { logs.have_sound_depths(well.beds) }
 
-  claim succeeds == are_apart(wells)
+  claim succeeds == never_overlap(wells)
   claim if fails BadLog(problem) { is_problem_of(problem, wells) }
 
   places = List.filled_by(wells.size, at => Size(at))
@@ -21,7 +21,7 @@ pub fn check(wells: [Well]) {
 // The group is the positions of the wells that have this name. Each well's own beds are apart, so
 // two that overlap are from different wells.
 fn check_group(wells: [Well], name: Str, group: [Size]) {
-  proved require every well in wells { logs.are_apart(well.beds) }
+  proved require every well in wells { logs.have_sound_depths(well.beds) }
   proved require every at, place in group {
     place < wells.size
       and wells[place].name == name
@@ -60,11 +60,11 @@ fn spans_of(wells: [Well], group: [Size]) -> List<Span> {
     }
   }
 
-  claim has_no_repeats(result)
+  claim has_no_bed_twice(result)
 
   var spans = List<Span>()
   for done, well in group {
-    invariant has_no_repeats(spans) and every span in spans { group[..done].has(span.well) }
+    invariant has_no_bed_twice(spans) and every span in spans { group[..done].has(span.well) }
 
     for at, bed in wells[well].beds {
       spans.push(Span { top: bed.top, base: bed.base, well, bed: at })
@@ -74,7 +74,7 @@ fn spans_of(wells: [Well], group: [Size]) -> List<Span> {
   spans
 }
 
-spec fn has_no_repeats(spans: [Span]) -> Bool {
+spec fn has_no_bed_twice(spans: [Span]) -> Bool {
   every at, span in spans {
     every earlier in 0..at {
       spans[earlier].well != span.well or spans[earlier].bed != span.bed
@@ -90,7 +90,7 @@ spec fn is_span_of(span: Span, wells: [Well]) -> Bool {
 }
 
 // Whether no bed of one well overlaps a bed of another that has the same name.
-pub spec fn are_apart(wells: [Well]) -> Bool {
+pub spec fn never_overlap(wells: [Well]) -> Bool {
   every i, a in wells {
     every j, b in wells { i == j or a.name != b.name or share_no_depth(a, b) }
   }

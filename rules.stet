@@ -5,7 +5,7 @@ part of facies
 // Whether a study should be accepted.
 spec fn is_sound_study(wells: [Well], scheme: [Text], lookup: readonly fn(Str) -> Meaning) -> Bool {
   has_no_repeats(scheme)
-    and namesakes.are_apart(wells)
+    and namesakes.never_overlap(wells)
     and every well in wells { logs.is_sound(well, scheme, lookup) }
 }
 

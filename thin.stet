@@ -1,6 +1,6 @@
 // Leaves the beds that are too thin to matter out of a column.
 
-part proofs/thick, proofs/thin
+part proofs/thin_counts, proofs/thin_harm
 
 import ./logs { Depth, Layer, Region }
 import ./lost_core { Contact, Gaps }
@@ -73,6 +73,19 @@ fn find_thin(column: [Layer], minimum: Depth) -> List<Bool> {
 
 fn continues(below: Layer, above: Layer) -> Bool {
   below.top == above.base and below.facies == above.facies
+}
+
+// What's left of a column's lowest layers, once leave_out has been through that many.
+pub spec fn remaining(column: [Layer], size: Int, minimum: Depth) -> [Layer] {
+  decreases size
+
+  if not (0 < size <= column.size) { return [] }
+  layer = column[size - 1]
+  kept = remaining(column, size - 1, minimum)
+  if not is_thin(layer, column, minimum) { return kept + [layer] }
+  below = kept.last() else return kept
+  if below.top != layer.base { return kept }
+  kept[..kept.size - 1] + [Layer { ..below, top: layer.top }]
 }
 
 // The rest says what should happen to a well's layers, which may be in any order. It tries every

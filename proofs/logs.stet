@@ -2,10 +2,10 @@
 
 part of logs
 
-proof fn stacked_beds_are_apart(sorted: [Bed], logged: [Bed]) {
+proof fn stacked_beds_have_sound_depths(sorted: [Bed], logged: [Bed]) {
   require is_stacked(sorted), is_permutation(sorted, logged)
 
-  claim are_apart(logged)
+  claim have_sound_depths(logged)
 }
 
 spec fn layers_of(beds: [Bed], scheme: [Text], lookup: readonly fn(Str) -> Meaning) -> [Layer] {

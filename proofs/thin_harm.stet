@@ -1,4 +1,5 @@
-// Finds the pair of thick layers behind a change, and the core between them.
+// Shows that the rule itself does no harm: behind each of `changes` is a pair of thick layers, as
+// shows_succession asks. This is the proof behind rests_on_thick_beds in rules.stet.
 
 part of thin
 

@@ -1,19 +1,7 @@
-// Shows that a column's stretched layers have the changes that its thick ones should.
+// Shows that the code's counts are right: the layers that leave_out returns have just the changes
+// that `changes` asks for. This is the proof behind counts_thick_beds in rules.stet.
 
 part of thin
-
-// What's left of a column's lowest layers.
-pub spec fn remaining(column: [Layer], size: Int, minimum: Depth) -> [Layer] {
-  decreases size
-
-  if not (0 < size <= column.size) { return [] }
-  layer = column[size - 1]
-  kept = remaining(column, size - 1, minimum)
-  if not is_thin(layer, column, minimum) { return kept + [layer] }
-  below = kept.last() else return kept
-  if below.top != layer.base { return kept }
-  kept[..kept.size - 1] + [Layer { ..below, top: layer.top }]
-}
 
 pub proof fn nothing_goes_at_zero(column: [Layer], size: Int) {
   require logs.is_column(column), 0 <= size <= column.size

@@ -1,5 +1,5 @@
 // Tries wells that share a name as a caller would.
-import ./facies { BadLog, Bed, Depth, Well }
+import ./facies
 import ./fixtures {
   analysis_of, bed, deepest, either_analysis, lookup, named_apart, refusal_of, shallowest,
   short_scheme, well,

@@ -25,7 +25,9 @@ pub type Analysis {
   // How many logged beds were thinner than the minimum. Lost core is never among them.
   pub readonly beds_left_out: Int,
 }
-  claim is_hollow(@observed, @facies.size, 0) and is_hollow(@expected, @facies.size, 0.0)
+  claim is_square(@observed, @facies.size) and every at, row in @observed { row[at] == 0 }
+  claim is_square(@expected, @facies.size)
+    and every at, row in @expected { identical(row[at], 0.0) }
   claim every row in @expected {
     every count in row { count.is_finite() and count >= 0.0 }
   }
@@ -86,12 +88,7 @@ fn summarize(found: [chain.Transition], scheme: [Text], beds_left_out: Int) -> A
   }
 }
 
-// Whether a matrix is square, and has zero all along its diagonal.
-spec fn is_hollow<T: Exact>(matrix: [List<T>], size: Int, zero: T) -> Bool {
-  matrix.size == size and every at, row in matrix { row.size == size and identical(row[at], zero) }
-}
-
-// The same for floats that are worked out, whose zeros may have either sign.
+// Whether a matrix is square, and has a zero of either sign all along its diagonal.
 spec fn has_zero_diagonal(matrix: [List<F64>], size: Int) -> Bool {
-  matrix.size == size and every at, row in matrix { row.size == size and row[at] == 0.0 }
+  is_square(matrix, size) and every at, row in matrix { row[at] == 0.0 }
 }

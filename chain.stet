@@ -1,6 +1,6 @@
 // Finds the upward transitions in a column, and counts them in a matrix.
 
-import ./lists { max_list_size }
+import ./lists { is_square, max_list_size }
 import ./logs { Layer, Region }
 import ./lost_core { Contact, Gaps }
 
@@ -34,7 +34,7 @@ pub fn transitions(column: [Layer], gaps: Gaps) -> List<Transition> {
 pub fn count_matrix(found: [Transition], size: Size) -> List<List<Int>> {
   proved require every step in found { step.from < size and step.to < size }
 
-  claim result.size == size and every row in result { row.size == size }
+  claim is_square(result, size)
   claim every from in 0..size {
     every to in 0..size {
       result[from][to] == found.count(step => step.from == from and step.to == to)
@@ -51,9 +51,11 @@ pub fn count_matrix(found: [Transition], size: Size) -> List<List<Int>> {
 
 // Whether a matrix is square, has a zero diagonal, and could count a list of transitions.
 pub spec fn are_counts(matrix: [List<Int>]) -> Bool {
-  matrix.sum(row => row.sum()) <= max_total and every at, row in matrix {
-    row.size == matrix.size and row[at] == 0 and every count in row { count >= 0 }
-  }
+  is_square(matrix, matrix.size)
+    and matrix.sum(row => row.sum()) <= max_total
+    and every at, row in matrix {
+      row[at] == 0 and every count in row { count >= 0 }
+    }
 }
 
 // The number of transitions in a region that have this contact.

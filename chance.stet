@@ -17,7 +17,7 @@
 part proofs/chance
 
 import ./chain { are_counts }
-import ./lists { max_list_size }
+import ./lists { is_square, max_list_size }
 
 // These bounds are only for the proof that the fit stays finite, and limit no study. Each is the
 // worst case that follows from those above it, rounded up to leave room for rounding. The prover
@@ -71,10 +71,8 @@ pub fn expected_counts(observed: [List<Int>]) -> List<List<F64>> {
 
 // Whether a matrix is square, has a zero diagonal, and has only finite cells that aren't negative.
 pub spec fn are_expected(matrix: [List<F64>], size: Int) -> Bool {
-  matrix.size == size and every at, row in matrix {
-    row.size == size
-      and identical(row[at], 0.0)
-      and every cell in row { 0.0 <= cell <= max_expected }
+  is_square(matrix, size) and every at, row in matrix {
+    identical(row[at], 0.0) and every cell in row { 0.0 <= cell <= max_expected }
   }
 }
 

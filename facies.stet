@@ -17,6 +17,7 @@ part analysis, order, pipeline, rules, succession, proofs/facies
 
 import ./chain
 import ./chance
+import ./lists { is_square }
 import ./logs { Region }
 import ./lost_core { Contact, Gaps }
 import ./namesakes

@@ -5,3 +5,7 @@
 pub const max_list_size = Size.max_items()
 
 expect max_list_size == 1 << 48
+
+pub spec fn is_square<T>(matrix: [List<T>], size: Int) -> Bool {
+  matrix.size == size and every row in matrix { row.size == size }
+}

@@ -258,7 +258,3 @@ spec fn cell_at(
 spec fn beats_chance(step: Preferred, level: F64) -> Bool {
   step.tail_probability <= level and F64(step.observed) - step.expected > 0.25
 }
-
-spec fn is_square(matrix: [List<F64>], size: Int) -> Bool {
-  matrix.size == size and every row in matrix { row.size == size }
-}

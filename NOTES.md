@@ -31,7 +31,6 @@
 - With the option, one facies on both sides of a gap is merged, and adds nothing to `across_gaps`.
   Lost intervals that follow one another are a single gap.
 - A thin bed beside lost core is left out, and the gap stays.
-- A bed that's logged as lost core is refused if it has no thickness, like any other.
 - Codes and facies names are compared exactly, including case and spaces.
 - Only the first problem that's found is reported. The scheme is checked first, then each well in
   turn, and last the overlaps between wells of one name. Within a well, a bed with no thickness

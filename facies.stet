@@ -68,7 +68,8 @@ NegativeMinimum is Shown {
 // Wells of one name may not overlap, and each is still its own chain.
 //
 // A bed that's thinner than the minimum is left out, and its neighbours are taken to touch.
-// Touching beds of one facies are measured together. Lost core is never left out, however thin.
+// Touching beds of one facies in one core are measured together. Lost core is never left out,
+// however thin.
 pub fn analyze(
   wells: [Well],
   scheme: [Text],
@@ -100,8 +101,8 @@ pub fn analyze(
   analyze_with(:broken, wells, scheme, lookup, minimum.value)
 }
 
-// Like analyze, but takes the beds on either side of lost core to be in contact. If they have the
-// same facies they're merged, and otherwise that's a transition, which across_gaps counts too.
+// Like analyze, but lost core doesn't break the chain. If the beds on either side of it differ in
+// facies, that's a transition, which across_gaps counts too. They're still measured apart.
 pub restricted fn analyze_across_gaps(
   wells: [Well],
   scheme: [Text],

@@ -92,7 +92,6 @@ pub fn read_column(well: Well, scheme: [Text], lookup: readonly fn(Str) -> Meani
 
   proof layers_are_stacked(beds, scheme, lookup)
   proof layers_are_recovered(beds, scheme, lookup)
-  proof recovery_ignores_order(beds, well.beds, scheme, lookup)
   column
 }
 

@@ -179,6 +179,7 @@ fn preferred_in(
 
   var found = List<Preferred>()
   for from, lower in analysis.facies {
+    // Every row before this one is done.
     invariant lists_cells_before(from, 0, found, analysis, tail_probabilities, level)
 
     for to, upper in analysis.facies {

@@ -82,6 +82,8 @@ fn well_transitions(
   column = logs.read_column(well, scheme, lookup)
   proof thin.remaining_is_right(column, layers, minimum)
   proof thin.no_facies_is_added(column, column.size, minimum, scheme.size)
+
+  // This is why a minimum of zero counts the beds as they were logged.
   proof thin.nothing_goes_at_zero(column, column.size)
   chain.transitions(thin.leave_out(column, minimum, edit left_out), gaps)
 }

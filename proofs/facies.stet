@@ -66,12 +66,6 @@ proof fn a_change_has_logged_beds(
   claim gaps.counted(contact, changes) == 0 or any well in wells {
     has_beds_in_order(well, gaps, scheme[from], scheme[to], lookup)
   }
-
-  prove every well in wells {
-    in_well = logs.logged_changes(well.beds, contact, :cell(from, to), scheme, lookup)
-    gaps.counted(contact, in_well) == 0
-      or has_beds_in_order(well, gaps, scheme[from], scheme[to], lookup)
-  }
 }
 
 proof fn a_change_has_thick_beds(

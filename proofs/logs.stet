@@ -137,17 +137,6 @@ proof fn layers_are_recovered(beds: [Bed], scheme: [Text], lookup: readonly fn(S
   if beds.size >= 1 { layers_are_recovered(beds[..beds.size - 1], scheme, lookup) }
 }
 
-proof fn recovery_ignores_order(
-  a: [Bed],
-  b: [Bed],
-  scheme: [Text],
-  lookup: readonly fn(Str) -> Meaning,
-) {
-  require is_permutation(a, b)
-
-  claim is_permutation(recovered(a, scheme, lookup), recovered(b, scheme, lookup))
-}
-
 proof fn layers_are_stacked(beds: [Bed], scheme: [Text], lookup: readonly fn(Str) -> Meaning) {
   require is_stacked(beds)
 
